@@ -1,0 +1,30 @@
+# Notes
+
+## Open questions
+SPEC.md is a short brief. These are the answers that the program uses until the owner gives others.
+
+1. **What are setup and idle time?** Setup is any time that a group is in the tunnel with the fan
+   off, including pauses between runs. Idle is reserved time with nobody in the tunnel, so a group
+   that finishes early pays the idle rate until it cancels the rest or somebody else moves in.
+2. **Does an overrun cost extra?** No. It has its own lines, at the usual setup and running rates. A
+   surcharge would fall on groups that overrun only to make up time lost to a fault or displacement.
+3. **What is a cancellation fee a share of?** Of the idle rate, which is what a no-show pays.
+4. **How is notice counted?** In working days whose staffed hours lie wholly between the
+   cancellation and the reservation's start. Canceling at 10:00 on Monday for 08:00 the next Monday
+   gives four days, not five. The whole reservation has one notice, however long it is.
+5. **Who pays when a minute is canceled, booked again and canceled again?** Only the cancellation
+   with the highest fee, so booking and canceling again can't lower a fee. On a tie the later one
+   pays, and then the one whose reservation id sorts last.
+6. **What if the records put two groups in the tunnel at once, or give both the same minute?** They
+   are refused, with the groups and the time, since any bill would be a guess.
+
+## Rules that must always hold
+1. No minute is charged twice, to one group or to two.
+2. A canceled minute that someone else pays for is free to the group that canceled.
+3. Nobody pays for time lost to a facility fault.
+4. Nobody pays for time lost to another group's overrun.
+5. Outside faults, a group pays for every minute that it's in the tunnel, and for every minute that
+   it holds and leaves empty.
+6. More notice never means a higher fee, and a canceled minute never costs more than a no-show.
+7. A bill adds up: each line is its minutes at its rate, to the nearest cent, and the total is the
+   sum of the lines.
