@@ -1,0 +1,65 @@
+import ./helpers { clock, hours, march, office, utc, utc_span }
+
+fn daily(zone_name: Str, opens: Str, closes: Str) -> Calendar {
+  Calendar {
+    ..office(zone_name),
+    working_days: copy Weekday.all[..],
+    opens: clock(opens),
+    closes: clock(closes),
+  }
+}
+
+test "nights, weekends and holidays aren't staffed" {
+  expect office().staffed(Span { from: march(25, 12), to: march(29, 9) })
+    == [hours(25, 12, 18), hours(29, 8, 9)]
+  expect office().staffed(hours(1, 18, 32)).is_empty()
+}
+
+test "staffed hours follow the local clocks when they change" {
+  expect office("Europe/Berlin").staffed(Span { from: march(25, 0), to: march(30, 0) })
+    == [hours(25, 7, 17), hours(29, 6, 16)]
+}
+
+test "a night shift belongs to the day on which it opens" {
+  nights = Calendar { ..office(), opens: clock("22:00"), closes: clock("06:00") }
+  expect nights.staffed(Span { from: march(6, 1), to: march(8, 23) })
+    == [hours(6, 1, 6), hours(8, 22, 23)]
+}
+
+test "a shift round the clock has 23 or 25 hours when the clocks change" {
+  always = daily("Europe/Berlin", "00:00", "00:00")
+  spring = utc_span("2027-03-27T23:00", "2027-03-28T22:00")
+  autumn = utc_span("2027-10-30T22:00", "2027-10-31T23:00")
+  expect always.staffed(spring) == [spring]
+  expect always.staffed(autumn) == [autumn]
+}
+
+test "a shift opens when the clocks first reach its time" {
+  early = daily("Europe/Berlin", "02:30", "04:00")
+  expect early.staffed(hours(28, 0, 12)) == [hours(28, 1, 2)]
+  expect early.staffed(utc_span("2027-10-31T00:00", "2027-10-31T12:00"))
+    == [utc_span("2027-10-31T00:30", "2027-10-31T03:00")]
+  expect daily("Europe/Berlin", "02:10", "02:50").staffed(hours(28, 0, 12)).is_empty()
+}
+
+test "notice counts only whole working days" {
+  expect office().notice_days(march(1, 8), march(8, 8)) == 5
+  expect office().notice_days(march(1, 8) + 1, march(8, 8)) == 4
+  expect office().notice_days(march(5, 7), march(5, 18)) == 1
+  expect office().notice_days(march(5, 7), march(5, 18) - 1) == 0
+  expect office().notice_days(march(5, 17), march(8, 8)) == 0
+  expect office().notice_days(march(25, 7), march(29, 8)) == 1
+}
+
+test "canceling at or after the start gives no notice" {
+  expect office().notice_days(march(each(1, 9), 8), march(1, 8)) == 0
+}
+
+test "the first and last minutes have a calendar" {
+  always = daily(each("Pacific/Kiritimati", "America/Anchorage"), "00:00", "00:00")
+  day = each(
+    utc_span("0001-01-01T00:00", "0001-01-02T00:00"),
+    utc_span("9998-12-31T00:00", "9999-01-01T00:00"),
+  )
+  expect always.staffed(day).sum(shift => shift.minutes()) == 1440
+}

@@ -1,0 +1,35 @@
+// What the tests share. 1 March 2027 is a Monday.
+import time
+import tzdata
+import ./calendar { Calendar }
+import ./spans { Minute, Span }
+
+// Reads a time in UTC, such as "2027-03-01T08:00".
+pub fn utc(text: Str) -> Minute {
+  moment = time.parse("{text}:00Z") else panic("not a time")
+  moment.seconds() / 60
+}
+
+pub fn utc_span(from: Str, to: Str) -> Span { Span { from: utc(from), to: utc(to) } }
+
+// The start of an hour on a day of March 2027, in UTC.
+pub fn march(day: Int, hour: Int) -> Minute {
+  utc("2027-03-01T00:00") + (day - 1) * 1440 + hour * 60
+}
+
+pub fn hours(day: Int, from: Int, to: Int) -> Span {
+  Span { from: march(day, from), to: march(day, to) }
+}
+
+pub fn clock(text: Str) -> time.TimeOfDay { time.TimeOfDay.parse(text) else panic("not a time") }
+
+// Staffed from Monday to Friday, 08:00 to 18:00. Friday 26 March 2027 is a holiday.
+pub fn office(zone_name: Str = "UTC") -> Calendar {
+  Calendar {
+    zone: tzdata.load(zone_name) else panic("not a zone"),
+    working_days: [:mon, :tue, :wed, :thu, :fri],
+    holidays: Set.of([time.Date { year: 2027, month: 3, day: 26 }]),
+    opens: clock("08:00"),
+    closes: clock("18:00"),
+  }
+}

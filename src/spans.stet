@@ -1,0 +1,25 @@
+// Whole minutes, and spans of them. All billing is done in these, whatever the local clocks show.
+
+// Minutes since 1970 in UTC, in the years 1 to 9998. That leaves a year at each end of what a date
+// can hold, so the local days around any minute have dates.
+pub type Minute = Int where -1_035_593_280 <= it <= 4_222_846_080
+
+// The minutes from `from` up to, but not including, `to`.
+pub data Span { from: Minute, to: Minute } where from < to
+
+pub fn moment(minute: Minute) -> Moment { Moment.from_seconds(minute * 60) }
+
+pub fn Span.minutes(self) -> Int { @to - @from }
+
+pub fn Span.has(self, minute: Int) -> Bool { @from <= minute < @to }
+
+// Returns the minutes of this span that are in `from..to`, or none if there aren't any.
+pub fn Span.part(self, from: Int, to: Int) -> Span? {
+  claim every minute: Int {
+    (result is some(part) and part.has(minute)) == (@has(minute) and from <= minute < to)
+  }
+
+  start = max(@from, from)
+  end = min(@to, to)
+  if start < end { Span { from: start, to: end } } else { none }
+}
