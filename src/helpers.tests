@@ -3,6 +3,7 @@ import time
 import tzdata
 import ./calendar { Calendar }
 import ./spans { Minute, Span }
+import ./tariff { FeeTier, Rates, Tariff }
 
 // Reads a time in UTC, such as "2027-03-01T08:00".
 pub fn utc(text: Str) -> Minute {
@@ -31,5 +32,17 @@ pub fn office(zone_name: Str = "UTC") -> Calendar {
     holidays: Set.of([time.Date { year: 2027, month: 3, day: 26 }]),
     opens: clock("08:00"),
     closes: clock("18:00"),
+  }
+}
+
+// The fee is 100% with under two days of notice, and 50% with under five.
+pub fn sample_tariff() -> Tariff {
+  Tariff {
+    staffed: Rates { setup: 200.00, running: 500.00, idle: 100.00 },
+    unstaffed: Rates { setup: 80.00, running: 350.00, idle: 10.00 },
+    cancellation_fees: [
+      FeeTier { notice_under: 5, percent: 50 },
+      FeeTier { notice_under: 2, percent: 100 },
+    ],
   }
 }
