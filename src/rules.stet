@@ -1,0 +1,119 @@
+// Who pays for one minute, given all that's known about it, and who is let off.
+import ./spans { Minute }
+import ./tariff { Percent, Rate, Rates }
+
+pub data Cancellation {
+  reservation: Text,
+  group: Text,
+  at: Minute,
+  notice_days: Size,
+  percent: Percent,
+}
+
+// All that's known about a minute.
+pub data Scene {
+  is_staffed: Bool = false,
+  has_fault: Bool = false,
+  is_fan_on: Bool = false,
+  holder: Text? = none,                    // The group that has it reserved, and hasn't canceled.
+  occupant: Text? = none,                  // The group that's in the tunnel.
+  cancellations: List<Cancellation> = [],  // The reservations of it that were given up.
+}
+
+// What a group pays for. An overrun is any time in the tunnel that the group doesn't hold.
+pub type Use = setup | running | overrun_setup | overrun_running | idle | canceled(Cancellation)
+
+// Why a group doesn't pay for time that it reserved or was in the tunnel for.
+pub type Reason = fault | displaced | canceled_in_time(Cancellation) | filled_again(Cancellation)
+
+pub data Charge { group: Text, use: Use }
+pub data Waiver { group: Text, reason: Reason }
+
+pub fn Use.rate(self, rates: Rates) -> Rate {
+  claim if self is :canceled(_) { result == rates.idle }
+
+  match self {
+    :setup | :overrun_setup => rates.setup
+    :running | :overrun_running => rates.running
+    :idle | :canceled(_) => rates.idle
+  }
+}
+
+// The share of the rate that's charged.
+pub fn Use.percent(self) -> Percent {
+  if self is :canceled(cancellation) { cancellation.percent } else { 100 }
+}
+
+table occupant_use(is_holder: Bool, is_fan_on: Bool) -> Use {
+  true  | false => :setup
+  true  | true  => :running
+  false | false => :overrun_setup
+  false | true  => :overrun_running
+}
+
+// Returns the minute's only charge, if it has one.
+pub fn Scene.charge(self) -> Charge? {
+  // What must never happen.
+  claim if @has_fault { result is none }
+  claim if result is some(charge) and @occupant is some(group) { charge.group == group }
+  claim if result is some(charge) and charge.use is :canceled(paid) {
+    @occupant is none
+      and @holder is none
+      and @cancellations.has(paid)
+      and charge.group == paid.group
+  }
+
+  // What must be paid.
+  claim if not @has_fault and @occupant is some(group) {
+    result == Charge { group, use: occupant_use(@holder == group, @is_fan_on) }
+  }
+
+  claim if not @has_fault and @occupant is none and @holder is some(group) {
+    result == Charge { group, use: :idle }
+  }
+
+  claim if not @has_fault and @occupant is none and @holder is none {
+    match result {
+      none => @cancellations.all(other => other.percent == 0)
+      some(charge) => charge.use is :canceled(paid)
+        and paid.percent > 0
+        and @cancellations.all(other => other.percent <= paid.percent)
+    }
+  }
+
+  if @has_fault { return none }
+  if @occupant is some(group) {
+    return Charge { group, use: occupant_use(@holder == group, @is_fan_on) }
+  }
+
+  if @holder is some(group) { return Charge { group, use: :idle } }
+  dearest = try @cancellations.max_by(each => (each.percent, each.at, each.reservation[..]))
+  if dearest.percent == 0 { return none }
+  Charge { group: dearest.group, use: :canceled(dearest) }
+}
+
+// Explains each claim on the minute that isn't charged for. Waivers have no price.
+pub fn Scene.waivers(self) -> List<Waiver> {
+  var waivers = List<Waiver>()
+  if @has_fault {
+    for group in [@occupant, @holder] {
+      waivers.push_unique(Waiver { group: group else continue, reason: :fault })
+    }
+  } else if @holder is some(group) and @occupant is some(other) and other != group {
+    waivers.push(Waiver { group, reason: :displaced })
+  }
+
+  charged = @charge().map(charge => charge.use)
+  for cancellation in @cancellations {
+    group = cancellation.group
+    if cancellation.percent == 0 {
+      waivers.push(Waiver { group, reason: :canceled_in_time(cancellation) })
+    } else if @has_fault {
+      waivers.push_unique(Waiver { group, reason: :fault })
+    } else if charged != Use.canceled(cancellation) {
+      waivers.push(Waiver { group, reason: :filled_again(cancellation) })
+    }
+  }
+
+  waivers
+}
