@@ -1,0 +1,79 @@
+import ./helpers { hours, march, office, sample_tariff }
+import ./records { Occupancy, Reservation }
+import ./rules { Cancellation }
+import ./spans { Span }
+import ./tariff { Rates }
+
+fn empty() -> Records { Records { calendar: office(), tariff: sample_tariff() } }
+
+fn charges(bill: Bill) -> List<(Use, Bool, Size, Money)> {
+  bill.charged.map(line => (line.use, line.is_staffed, line.minutes, line.amount))
+}
+
+expect of(empty()).is_empty()
+
+test "an overrun and a fault cost the next group nothing" {
+  [a, b] = of(Records {
+    ..empty(),
+    reservations: [
+      Reservation { id: "R2", group: "b", span: hours(1, 12, 20) },
+      Reservation { id: "R1", group: "a", span: hours(1, 8, 12) },
+    ],
+    occupancy: [
+      Occupancy { group: "a", span: hours(1, 8, 14) },
+      Occupancy { group: "b", span: hours(1, 14, 19) },
+    ],
+    fan_runs: [hours(1, 9, 13), hours(1, 16, 19)],
+    faults: [hours(1, 14, 16)],
+  }) else panic("two groups have two bills")
+
+  expect charges(a) == [
+    (:setup, true, 60, 200.00),
+    (:running, true, 180, 1500.00),
+    (:overrun_setup, true, 60, 200.00),
+    (:overrun_running, true, 60, 500.00),
+  ]
+  expect a.waived.is_empty() and a.total == 2400.00
+  expect charges(b)
+    == [(:running, true, 120, 1000.00), (:running, false, 60, 350.00), (:idle, false, 60, 10.00)]
+  expect b.waived == [
+    WaivedLine { reason: :fault, minutes: 120 },
+    WaivedLine { reason: :displaced, minutes: 120 },
+  ]
+  expect b.total == 1360.00
+}
+
+test "a cancellation is forgiven to the extent that it's filled again" {
+  at = march(3, 7)
+  [a, b] = of(Records {
+    ..empty(),
+    reservations: [
+      Reservation { id: "R1", group: "a", span: hours(8, 8, 20), canceled_at: at },
+      Reservation { id: "R2", group: "b", span: hours(8, 10, 14) },
+    ],
+  }) else panic("two groups have two bills")
+
+  late = Cancellation { reservation: "R1", group: "a", at, notice_days: 3, percent: 50 }
+  expect charges(a) == [(:canceled(late), true, 360, 300.00), (:canceled(late), false, 120, 10.00)]
+  expect a.waived == [WaivedLine { reason: :filled_again(late), minutes: 240 }]
+  expect b.total == 400.00
+}
+
+test "a line is rounded once, however many stretches it has" {
+  stays = [9, 10, 11].map(hour => Occupancy {
+    group: "a",
+    span: Span { from: march(1, hour), to: march(1, hour) + 1 },
+  })
+
+  expect of(Records { ..empty(), occupancy: stays })[0].total == 10.00
+}
+
+test "a line or a total that's too large is refused" {
+  most: Rate = Money.units(Int.max_value())
+  rates = Rates { setup: most, running: most, idle: most }
+  expect of(Records {
+    ..empty(),
+    tariff: Tariff { ..sample_tariff(), staffed: rates, unstaffed: rates },
+    occupancy: [Occupancy { group: "a", span: each(hours(1, 8, 10), hours(1, 7, 9)) }],
+  }) fails TooLarge { group: "a" }
+}
