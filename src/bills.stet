@@ -38,21 +38,59 @@ spec fn minutes_charged(stretches: [Stretch], item: Item) -> Int {
   stretches.sum(stretch => if item_of(stretch) == item { stretch.span.minutes() } else { 0 })
 }
 
+spec fn minutes_payable(stretches: [Stretch]) -> Int {
+  stretches.sum(stretch => if item_of(stretch) is none { 0 } else { stretch.span.minutes() })
+}
+
 fn item_of(stretch: Stretch) -> Item? {
   Item { charge: try stretch.scene.charge(), is_staffed: stretch.scene.is_staffed }
 }
 
+// Whether each line has just the minutes that the timeline charges for it, at the tariff's rate.
+spec fn is_backed(bill: Bill, stretches: [Stretch], tariff: Tariff) -> Bool {
+  every line in bill.charged {
+    item = Item { charge: Charge { group: bill.group, use: line.use }, is_staffed: line.is_staffed }
+    line.minutes == minutes_charged(stretches, item)
+      and line.rate == line.use.rate(tariff.rates(line.is_staffed))
+  }
+}
+
+spec fn minutes_billed(bill: Bill) -> Int { bill.charged.sum(line => line.minutes) }
+
 fn add_up(stretches: [Stretch], tariff: Tariff) -> List<Bill> {
-  var bills = Map<Text, Bill>()
-  for item, minutes in tally_charges(stretches) {
-    group = item.charge.group
-    bills.get_or_insert(group, Bill { group }).charge(line_for(item, minutes, tariff))
+  claim if succeeds {
+    every bill in result { is_backed(bill, stretches, tariff) }
   }
 
+  // Adding up neither loses a minute nor bills one twice.
+  claim if succeeds {
+    result.sum(bill => minutes_billed(bill)) == minutes_payable(stretches)
+  }
+
+  var bills = Map<Text, Bill>()
+  tally = tally_charges(stretches)
+  charges = tally.entry_list()
+  for at, entry in charges {
+    invariant every name, bill in bills {
+      bill.group == name and is_backed(bill, stretches, tariff)
+    }
+
+    invariant bills.values().sum(bill => minutes_billed(bill))
+      == charges[..at].sum(each => each.value)
+
+    group = entry.key.charge.group
+    bills.get_or_insert(group, Bill { group }).charge(line_for(entry.key, entry.value, tariff))
+  }
+
+  prove charges.map(each => each.value) == tally.values()
+  prove charges.sum(each => each.value) == tally.values().sum()
   for waiver, minutes in tally_waivers(stretches) {
+    invariant every _, bill in bills { is_backed(bill, stretches, tariff) }
+    invariant bills.values().sum(bill => minutes_billed(bill)) == minutes_payable(stretches)
+
     group = waiver.group
-    bills.get_or_insert(group, Bill { group }).waived
-      .push(WaivedLine { reason: waiver.reason, minutes })
+    line = WaivedLine { reason: waiver.reason, minutes }
+    bills.get_or_insert(group, Bill { group }).waived.push(line)
   }
 
   bills.values().map(bill => bill.in_order()).sorted_by(bill => bill.group[..])
@@ -62,6 +100,8 @@ fn tally_charges(stretches: [Stretch]) -> Map<Item, Size> {
   claim every item: Item {
     (result.get(item) else 0) == minutes_charged(stretches, item)
   }
+
+  claim result.values().sum() == minutes_payable(stretches)
 
   var tally = Map<Item, Size>()
   for stretch in stretches {
@@ -95,6 +135,9 @@ fn Bill.charge(edit self, line: ChargedLine) {
 }
 
 fn Bill.in_order(self) -> Bill {
+  claim result.group == @group and minutes_billed(result) == minutes_billed(self)
+  claim every line in result.charged { @charged.has(line) }
+
   Bill {
     ..self,
     charged: @charged.sorted_by(line => (use_order(line.use), not line.is_staffed)),
