@@ -1,0 +1,33 @@
+// Reads and writes minutes as the facility's clocks show them.
+import zone { Zone }
+import ./spans { Minute }
+
+pub table Problem | message: Str {
+  malformed       | "must be a date and a time, such as 2027-03-01T08:00"
+  partial_minute  | "must be a whole minute"
+  out_of_range    | "must be in the years 1 to 9998"
+  skipped         | "never happens, because the clocks go forward"
+  ambiguous       | "happens twice, because the clocks go back, so add its offset, such as +01:00"
+}
+
+// Reads an ISO 8601 time. It's local unless it has an offset.
+pub fn read(text: Str, clocks: Zone) -> Minute {
+  // A date alone could mean either end of that day, and the bills would differ.
+  if not text.has(':') { fail Problem.malformed }
+  parsed = zone.parse_iso8601(text) else fail Problem.malformed
+  moment = match parsed.moment_in(clocks) {
+    :unique(only) => only
+    :ambiguous(_, _) => fail Problem.ambiguous
+    :skipped(_, _) => fail Problem.skipped
+  }
+
+  if moment.ms() % 60_000 != 0 or parsed.extra_nanos != 0 { fail Problem.partial_minute }
+  Minute.of(moment.ms() / 60_000) else fail Problem.out_of_range
+}
+
+// Adds the offset only to a time that happens twice.
+pub fn text(minute: Minute, clocks: Zone) -> Text {
+  moment = spans.moment(minute)
+  is_unique = clocks.to_moment(clocks.to_local(moment)) is :unique(_)
+  clocks.format(if is_unique { "%F %H:%M" } else { "%F %H:%M%:z" }, moment)
+}

@@ -1,0 +1,29 @@
+import ./helpers { office, utc }
+
+fn berlin() -> Zone { office("Europe/Berlin").zone }
+
+test "a time is local unless it has an offset" {
+  written =
+    each("2027-03-01T09:00", "2027-03-01 09:00:00", "2027-03-01T08:00Z", "2027-03-01T03:00-05:00")
+  expect read(written, berlin()) == utc("2027-03-01T08:00")
+  expect read("2027-03-01T24:00", berlin()) == utc("2027-03-01T23:00")
+}
+
+test "a time that isn't one whole minute is refused" {
+  expect read(each("", "2027-03-01", "09:00", "2027-02-30T09:00"), berlin()) fails :malformed
+  expect read(
+    each("2027-03-01T09:00:30", "2027-03-01T09:00:00.0001"),
+    berlin(),
+  ) fails :partial_minute
+  expect read(each("0000-06-01T00:00Z", "9999-12-31T00:00"), berlin()) fails :out_of_range
+  expect read("2027-03-28T02:30", berlin()) fails :skipped
+  expect read("2027-10-31T02:30", berlin()) fails :ambiguous
+}
+
+test "a time reads back, even as the clocks change" {
+  start = utc(each("2027-03-27T22:00", "2027-10-30T22:00"))
+  for minute in start..start + 6 * 60 { expect read(text(minute, berlin()), berlin()) == minute }
+}
+
+expect text(utc("2027-03-01T08:00"), berlin()) == "2027-03-01 09:00"
+expect text(utc("2027-10-31T01:30"), berlin()) == "2027-10-31 02:30+01:00"
