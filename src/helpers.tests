@@ -46,3 +46,5 @@ pub fn sample_tariff() -> Tariff {
     ],
   }
 }
+
+pub const example: [u8] = embed "../examples/march.json"

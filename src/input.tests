@@ -1,0 +1,47 @@
+import ./helpers { example, hours, utc }
+
+// Says what's wrong with the example once `before` is changed to `after`.
+fn mistake(before: Str, after: Str) -> Text {
+  _ = read(example.replace(before, after)) catch e { return "{e.path}: {e.reason}" }
+  "nothing"
+}
+
+test "the example is read, in its own time zone" {
+  found = read(example)
+  expect found.reservations.map(each => each.id) == ["R1", "R2", "R3", "R4"]
+  expect found.reservations[2].canceled_at == utc("2027-02-25T14:00")
+  expect found.occupancy[2] == Occupancy { group: "Bridges", span: hours(4, 7, 14) }
+  expect found.fan_runs[0] == hours(1, 12, 19)
+  expect found.faults == [hours(2, 13, 16)]
+  expect found.calendar.holidays.has(time.Date { year: 2027, month: 3, day: 29 })
+  expect found.tariff.unstaffed.running == 350.00
+}
+
+test "a mistake in the records is refused, with its place" {
+  expect mistake(`"R2"`, `"R1"`) == "reservations[1].id: is the id of an earlier reservation"
+  expect mistake(`"Cycling"`, `" "`) == "reservations[2].group: can't be blank"
+  expect mistake(`{"group": "Bridges"`, `{"group": "bridges "`)
+    == `occupancy[1].group: is spelled "Bridges" elsewhere`
+  expect mistake("02T17:00", "02T14:00") == "faults[0].to: must be after from"
+  expect mistake("01T13:00", "01T13:00:30") == "fan_runs[0].from: must be a whole minute"
+  expect mistake("02-25T15:00", "02-25")
+    == "reservations[2].canceled_at: must be a date and a time, such as 2027-03-01T08:00"
+  expect mistake(`"faults"`, `"fault"`)
+    == "fault: line 36: fault isn't allowed here. Did you mean faults?"
+}
+
+test "a mistake in the settings is refused, with its place" {
+  expect mistake("Berlin", "Atlantis") == "time_zone: must be a zone's name, such as Europe/Berlin"
+  expect mistake(`"18:00"`, `"18:00:30"`) == "staffing.closes: must be a whole minute"
+  expect mistake("350", "-350") == "tariff.unstaffed.running: can't be negative"
+  expect mistake("350", "350.001")
+    == "tariff.unstaffed.running: must have at most 2 digits after the point"
+  expect mistake(`"percent": 50`, `"percent": 101`)
+    == "tariff.cancellation_fees[1].percent: must be 0 to 100"
+  expect mistake(`"percent": 100`, `"percent": 40`)
+    == "tariff.cancellation_fees: a tier can't have a lower fee than one for the same or longer notice"
+  expect mistake(`"notice_under": 2`, `"notice_under": 0`)
+    == "tariff.cancellation_fees[0]: notice_under has to be at least 1"
+  expect mistake(`"faults"`, `faults`)
+    == ": must be JSON, but has a syntax error at line 36, column 3"
+}
