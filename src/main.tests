@@ -1,0 +1,61 @@
+// These tests run the real main on a simulated machine.
+import server/scenarios { CommandResult, run_command }
+import ./helpers { example }
+
+const example_bills: [u8] = embed "../examples/march.bills.txt"
+
+fn with_tool(scene: fn()) { scenarios.run(main, autostart: false, files: [], scene) }
+
+fn printed(output: [u8]) -> CommandResult { CommandResult { stdout: output.utf8_lossy() } }
+
+fn refused(message: Str) -> CommandResult {
+  CommandResult { exit_code: 1, stderr: "tunnel-bills: {message}\n" }
+}
+
+fn run_changed(before: Str, after: Str) -> CommandResult {
+  run_command("-", input: example.replace(before, after))
+}
+
+test "the example is billed, from a file or from standard input" with scenarios {
+  with_tool(() => {
+    scenarios.write_file("march.json", example)
+    expect run_command("march.json") == printed(example_bills)
+    expect run_command("-", input: example) == printed(example_bills)
+  })
+}
+
+test "records that can't be billed get a reason and no bills" with scenarios {
+  with_tool(() => {
+    expect run_changed(`"to": "2027-03-03T10:30"`, `"to": "2027-03-03T10:31"`)
+      == refused("Airfoils and Bridges are both in the tunnel at 2027-03-03 10:30")
+    expect run_changed("2027-02-25T15:00", "2027-03-04T09:00")
+      == refused("Cycling and Bridges both have the tunnel reserved at 2027-03-04 08:00")
+    expect run_changed("500", "90000000000000000")
+      == refused("the bill for Airfoils is too large to add up")
+    expect run_changed("02T17:00", "02T13:00") == refused("faults[0].to: must be after from")
+    expect run_command("-", input: "[]") == refused("the records must be an object")
+  })
+}
+
+test "a missing file or a wrong option exits with 2" with scenarios {
+  with_tool(() => {
+    expect run_command("x")
+      == CommandResult { exit_code: 2, stderr: "tunnel-bills: \"x\": no such file or folder\n" }
+    expect run_command("--nonsense x").exit_code == 2
+  })
+}
+
+test "a name can't add a line to a bill" with scenarios {
+  with_tool(() => {
+    expect run_changed("Cycling", `Cycling\nTotal`).stdout.lines().size
+      == example_bills.utf8_lossy().lines().size
+  })
+}
+
+test "damaged records are refused or billed, and never crash" (position: u16, new_byte: u8?) {
+  var damaged = copy example
+  at = Int(position) % damaged.size
+  if new_byte is some(byte) { damaged[at] = byte } else { damaged.truncate(at) }
+  found = input.read(damaged) catch _ { return }
+  _ = render(found) catch Clash(_) { return }
+}
