@@ -13,6 +13,7 @@ import ./timeline { Clash }
 // Bills research groups for wind tunnel time.
 data Options {
   file: cli.FileOrDash,  // the records as JSON, or - for standard input
+  timeline: Bool,        // show who is charged for each stretch of time, in place of the bills
 }
 
 Options is cli.Cli { file as "FILE" }
@@ -28,7 +29,7 @@ fn main() -> u8 {
     return refuse(if e.path.is_empty() { "the records {e.reason}" } else { "{e.path}: {e.reason}" })
   }
 
-  output = render(found) catch e {
+  output = render(found, options.timeline) catch e {
     return refuse(match e {
       Clash(clash) => clash_message(clash, found.calendar.zone)
       bills.TooLarge(bill) => "the bill for {bill.group} is too large to add up"
@@ -39,7 +40,13 @@ fn main() -> u8 {
   0
 }
 
-fn render(found: Records) -> Text { report.bills_text(bills.of(found)) }
+fn render(found: Records, is_timeline: Bool) -> Text {
+  if is_timeline {
+    return report.timeline_text(found.stretches(), found.calendar.zone)
+  }
+
+  report.bills_text(bills.of(found))
+}
 
 fn clash_message(clash: Clash, clocks: Zone) -> Text {
   problem = match clash.kind {

@@ -3,6 +3,7 @@ import server/scenarios { CommandResult, run_command }
 import ./helpers { example }
 
 const example_bills: [u8] = embed "../examples/march.bills.txt"
+const example_timeline: [u8] = embed "../examples/march.timeline.txt"
 
 fn with_tool(scene: fn()) { scenarios.run(main, autostart: false, files: [], scene) }
 
@@ -21,6 +22,19 @@ test "the example is billed, from a file or from standard input" with scenarios 
     scenarios.write_file("march.json", example)
     expect run_command("march.json") == printed(example_bills)
     expect run_command("-", input: example) == printed(example_bills)
+  })
+}
+
+test "the timeline shows where the bills come from" with scenarios {
+  with_tool(() => {
+    expect run_command("--timeline -", input: example) == printed(example_timeline)
+  })
+}
+
+test "the timeline shows a fan run that nobody was in the tunnel for" with scenarios {
+  with_tool(() => {
+    shown = run_command("--timeline -", input: example.replace("04T14:00", "04T16:00")).stdout
+    expect shown.count("Fan on with nobody in the tunnel") == 1
   })
 }
 
@@ -57,5 +71,5 @@ test "damaged records are refused or billed, and never crash" (position: u16, ne
   at = Int(position) % damaged.size
   if new_byte is some(byte) { damaged[at] = byte } else { damaged.truncate(at) }
   found = input.read(damaged) catch _ { return }
-  _ = render(found) catch Clash(_) { return }
+  _ = render(found, each(false, true)) catch Clash(_) { return }
 }

@@ -1,7 +1,10 @@
-// Writes bills for people to read.
+// Writes bills and timelines for people to read.
 import unicode
+import zone { Zone }
 import ./bills { Bill }
-import ./rules { Cancellation, Reason, Use }
+import ./local_times
+import ./rules { Cancellation, Reason, Scene, Use }
+import ./timeline { Stretch }
 
 // One table for all of the bills, so that their columns line up.
 pub fn bills_text(all: [Bill]) -> Text {
@@ -22,6 +25,43 @@ pub fn bills_text(all: [Bill]) -> Text {
   }
 
   unicode.format_table(rows, [:left, :right, :right, :right])
+}
+
+// Shows when each line of the bills arose, so that a group can check its own.
+pub fn timeline_text(stretches: [Stretch], clocks: Zone) -> Text {
+  var rows: List<List<Text>> = [["From", "To", "Hours", "Staffing", "Group", "What"]]
+  for stretch in stretches {
+    happenings = happenings_in(stretch.scene)
+    if happenings.is_empty() { continue }
+    when: List<Text> = [
+      local_times.text(stretch.span.from, clocks),
+      local_times.text(stretch.span.to, clocks),
+      hours(stretch.span.minutes()),
+      staffing_label(stretch.scene.is_staffed),
+    ]
+
+    for i, (group, what) in happenings {
+      rows.push((if i == 0 { when } else { when.map(_ => Text()) }) + [group, what])
+    }
+  }
+
+  unicode.format_table(rows, [:left, :left, :right])
+}
+
+// Returns pairs of a group and a label, with the charge first.
+fn happenings_in(scene: Scene) -> List<(Text, Text)> {
+  var found = List<(Text, Text)>()
+  if scene.charge() is some(charge) { found.push((charge.group, use_label(charge.use))) }
+  for waiver in scene.waivers() {
+    found.push((waiver.group, "{reason_label(waiver.reason)} (free)"))
+  }
+
+  // This may be the facility's own run, or a sign that an occupancy record is missing.
+  if scene.is_fan_on and scene.occupant is none {
+    found.push(("", "Fan on with nobody in the tunnel"))
+  }
+
+  found
 }
 
 fn use_label(use: Use) -> Text {
