@@ -1,0 +1,61 @@
+#!/usr/bin/env python3
+"""Runs the built program on far more than a facility would record, and checks the totals."""
+import json
+import os
+import subprocess
+from datetime import datetime, timedelta
+
+START = datetime(2001, 1, 1)
+
+
+def at(hour):
+    return (START + timedelta(hours=hour)).isoformat(timespec="minutes")
+
+
+def span(start, end, **more):
+    return {"from": at(start), "to": at(end), **more}
+
+
+def totals(**records):
+    rates = {"setup": 20, "running": 50, "idle": 10}
+    source = {
+        "time_zone": "UTC",
+        "staffing": {"working_days": ["mon", "tue", "wed", "thu", "fri"], "opens": "08:00", "closes": "18:00"},
+        "tariff": {"staffed": rates, "unstaffed": rates, "cancellation_fees": [{"notice_under": 5, "percent": 50}]},
+        **records,
+    }
+    done = subprocess.run(
+        [os.environ["PROGRAM"], "-"], input=json.dumps(source), stdout=subprocess.PIPE, text=True, check=True
+    )
+    return [line.split()[-1] for line in done.stdout.splitlines() if line.startswith("  Total")]
+
+
+def a_century_of_busy_days():
+    days = range(0, 36_500 * 24, 24)
+    found = totals(
+        reservations=[span(h + 8, h + 12, id=f"a{h}", group="a") for h in days]
+        + [span(h + 12, h + 18, id=f"b{h}", group="b") for h in days]
+        + [span(h + 16, h + 20, id=f"c{h}", group="c", canceled_at=at(h - 24)) for h in days],
+        occupancy=[span(h + 8, h + 13, group="a") for h in days] + [span(h + 13, h + 17, group="b") for h in days],
+        fan_runs=[span(h + 9, h + 15) for h in days],
+        faults=[span(h + 14, h + 15) for h in days],
+    )
+    daily = [20 + 4 * 50, 50 + 2 * 20 + 10, 2 * 5]
+    assert found == [f"{amount * len(days)}.00" for amount in daily], found
+
+
+def the_longest_reservation():
+    found = totals(reservations=[{"id": "r", "group": "a", "from": "0001-01-01T00:00", "to": "9999-01-01T00:00"}])
+    assert found == [f"{(datetime(9999, 1, 1) - datetime(1, 1, 1)).days * 24 * 10}.00"], found
+
+
+def a_thousand_cancellations_of_the_same_time():
+    found = totals(
+        reservations=[span(h, h + 1000, id=f"r{h}", group="a", canceled_at=at(h)) for h in range(1000)]
+    )
+    assert found == [f"{1999 * 5}.00"], found
+
+
+a_century_of_busy_days()
+the_longest_reservation()
+a_thousand_cancellations_of_the_same_time()
