@@ -28,3 +28,23 @@ SPEC.md is a short brief. These are the answers that the program uses until the 
 6. More notice never means a higher fee, and a canceled minute never costs more than a no-show.
 7. A bill adds up: each line is its minutes at its rate, to the nearest cent, and the total is the
    sum of the lines.
+
+## Other rules
+- A group's own reservations or stays may overlap, and so may faults and fan runs. Each minute counts
+  once.
+- A cancellation at or after its reservation's end changes nothing.
+- A group that takes back time that it canceled pays for that time as usual, and no fee.
+- A canceled minute in a fault has no fee.
+- A fan run with nobody in the tunnel isn't charged as running. `--timeline` points it out.
+- Each line is rounded once, and half a cent rounds up.
+- Bills are sorted by group, and a group that owes nothing still gets one. They cover the whole file.
+- Time is billed as it passes, so a day on which the clocks change has 23 or 25 hours. A shift
+  belongs to the day on which it opens, and opens and closes when the clocks first reach its times.
+- A file is refused, at its first mistake, for:
+  - an unknown field, a blank name or id, or a reservation id that's used twice
+  - two group names that differ only in case, spaces at the ends or how an accent is encoded
+  - a date with no time, a part of a minute, a time outside the years 1 to 9998, or a span that
+    doesn't end after it starts
+  - a time with no offset that a clock change skips or repeats
+  - a negative rate, a fee outside 0 to 100%, a tier with `notice_under` below 1, two fees for the
+    same notice, or a higher fee for longer notice
