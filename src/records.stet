@@ -73,15 +73,6 @@ proof fn charge_is_fair(records: Records, marks: [Mark], scene: Scene, minute: I
   require every fact: Fact { shows(scene, fact) == is_marked(marks, fact, minute) }
   claim promises.is_fair(records, scene.charge(), minute)
 
-  prove shows(scene, :fault) == scene.has_fault and shows(scene, :fan_on) == scene.is_fan_on
-  prove every group: Text {
-    shows(scene, :held(group)) == promises.holds(records, group, minute)
-  }
-
-  prove every group: Text {
-    shows(scene, :occupied(group)) == promises.occupies(records, group, minute)
-  }
-
   prove every stay in records.occupancy {
     if stay.span.has(minute) { shows(scene, :occupied(stay.group)) }
   }
@@ -89,10 +80,6 @@ proof fn charge_is_fair(records: Records, marks: [Mark], scene: Scene, minute: I
   prove every each in records.reservations {
     if promises.is_held(each, minute) { shows(scene, :held(each.group)) }
   }
-
-  prove if scene.holder is some(group) { shows(scene, :held(group)) }
-  prove if scene.occupant is some(group) { shows(scene, :occupied(group)) }
-  prove every each in scene.cancellations { shows(scene, :canceled(each)) }
 }
 
 // Whether the marks say what the records do about a minute.

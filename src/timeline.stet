@@ -144,6 +144,8 @@ fn spans_between(edges: [Minute]) -> List<Span> {
   if edges.is_empty() { return spans }
   for i in 1..edges.size {
     invariant every span in spans { span.to <= edges[i - 1] }
+
+    // The spans so far leave no gap.
     invariant every minute in edges[0]..edges[i - 1] {
       any span in spans { span.has(minute) }
     }
