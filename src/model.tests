@@ -1,119 +1,96 @@
-// Compares whole bills with a slow model that goes through March an hour at a time. The model is
-// written from SPEC.md and NOTES.md, and calls none of the billing code.
-import random
-import ./bills
-import ./helpers { march, office, sample_tariff }
-import ./records { Occupancy, Records, Reservation }
-import ./spans { Span }
+// Compares whole bills with a slow model that goes through the records a minute at a time. The
+// model is written from SPEC.md and NOTES.md, and calls none of the billing code.
+import ./bills { Bill }
+import ./helpers { march }
+import ./records { Records }
+import ./rules { Cancellation }
+import ./worlds { Event, World, day, draw_world, hour }
 
-// Times are hours since Monday 1 March.
-data Event { group: Text, from: Int, to: Int, canceled_at: Int? = none, id: Text = "" }
+// A line of a group's bill. A free one has no rate.
+data Line { group: Text, name: Text, rate: Int = 0, percent: Int = 100 }
 
-data World {
-  bookings: List<Event> = [],
-  stays: List<Event> = [],
-  fans: List<Event> = [],
-  faults: List<Event> = [],
+data Canceled { booking: Event, notice: Int, percent: Int }
+
+// Day 0 was a Thursday.
+fn is_working(date: Int) -> Bool { (date + 3).floor_mod(7) < 5 and date != march(26, 0) / day }
+
+fn is_staffed(minute: Int) -> Bool {
+  is_working(minute / day) and 8 * hour <= minute % day < 18 * hour
 }
 
-const last_hour = 31 * 24
-
-fn Event.covers(self, hour: Int) -> Bool { @from <= hour < @to }
-
-fn Event.is_live(self, hour: Int) -> Bool { @covers(hour) and hour < (@canceled_at else last_hour) }
-
-fn clashes(events: [Event], new: Event) -> Bool {
-  for hour in new.from..new.to {
-    if new.is_live(hour) and events.any(each => each.group != new.group and each.is_live(hour)) {
-      return true
+fn notice(at: Int, start: Int) -> Int {
+  var days = 0
+  for date in at / day..=start / day {
+    if is_working(date) and at <= date * day + 8 * hour and date * day + 18 * hour <= start {
+      days += 1
     }
   }
 
-  false
+  days
 }
 
-// Crowds the events into the week around the holiday and the weekend, so that most overlap.
-fn draw_event(edit rng: random.Rng, longest: Int) -> Event {
-  from = 23 * 24 + rng.below(5 * 24)
-  Event { group: ["a", "b", "c"][rng.below(3)], from, to: from + 1 + rng.below(longest) }
+// Returns the canceled bookings, each before any that it would pay in place of.
+fn cancellations(world: World) -> List<Canceled> {
+  found = world.bookings.filter_map(booking => {
+    days = notice(try booking.canceled_at, booking.from)
+    tier =
+      world.tiers.sorted_by(each => each.notice_under).first_where(each => days < each.notice_under)
+    Canceled { booking, notice: days, percent: tier?.percent else 0 }
+  })
+
+  found
+    .sorted_by(each => (each.percent, each.booking.canceled_at else 0, each.booking.id))
+    .reversed()
 }
 
-fn draw_world(seed: u64) -> World {
-  var rng = random.new(seed), world = World {}
-  for number in 0..rng.below(10) {
-    var booking = Event { ..draw_event(edit rng, 60), id: "R{number}" }
-    if rng.below(3) > 0 { booking.canceled_at = booking.from + 48 - 12 * rng.below(24) }
-    if not clashes(world.bookings, booking) { world.bookings.push(booking) }
-  }
-
-  for _ in 0..rng.below(8) {
-    stay = draw_event(edit rng, 30)
-    if not clashes(world.stays, stay) { world.stays.push(stay) }
-  }
-
-  for _ in 0..rng.below(8) { world.fans.push(draw_event(edit rng, 12)) }
-  for _ in 0..rng.below(4) { world.faults.push(draw_event(edit rng, 12)) }
-  world
-}
-
-fn is_working(day: Int) -> Bool { day % 7 < 5 and day != 25 }
-
-fn fee(booking: Event) -> Int {
-  at = booking.canceled_at else panic("only a canceled booking has a fee")
-  var notice = 0
-  for day in 0..31 {
-    if is_working(day) and at <= day * 24 + 8 and day * 24 + 18 <= booking.from { notice += 1 }
-  }
-
-  if notice < 2 { 100 } else if notice < 5 { 50 } else { 0 }
-}
-
-// Returns each line that gets this hour, as its group, its name and its price in cents.
-fn model_hour(world: World, hour: Int) -> Set<(Text, Text, Int)> {
-  is_staffed = is_working(hour / 24) and 8 <= hour % 24 < 18
-  (setup, running, idle) = if is_staffed {
-    (200_00, 500_00, 100_00)
+// Returns each line that gets this minute.
+fn lines_at(world: World, canceled: [Canceled], minute: Int) -> List<Line> {
+  (prices, staffing) = if is_staffed(minute) {
+    (world.staffed, "staffed")
   } else {
-    (80_00, 350_00, 10_00)
+    (world.unstaffed, "unstaffed")
   }
 
-  holder = world.bookings.first_where(each => each.is_live(hour))?.group
-  occupant = world.stays.first_where(each => each.covers(hour))?.group
-  is_faulty = world.faults.any(each => each.covers(hour))
+  holder = world.bookings.first_where(each => each.is_live(minute))?.group
+  occupant = world.stays.first_where(each => each.covers(minute))?.group
+  is_faulty = world.faults.any(each => each.covers(minute))
 
-  var lines = Set<(Text, Text, Int)>()
+  var lines = List<Line>()
   if occupant is some(group) {
     prefix = if holder == group { "" } else { "overrun_" }
     if is_faulty {
-      lines.add((group, "fault", 0))
-    } else if world.fans.any(each => each.covers(hour)) {
-      lines.add((group, "{prefix}running {is_staffed}", running))
+      lines.push(Line { group, name: "fault" })
+    } else if world.fans.any(each => each.covers(minute)) {
+      lines.push(Line { group, name: "{prefix}running {staffing}", rate: prices.running })
     } else {
-      lines.add((group, "{prefix}setup {is_staffed}", setup))
+      lines.push(Line { group, name: "{prefix}setup {staffing}", rate: prices.setup })
     }
   }
 
   if holder is some(group) and occupant != group {
     if is_faulty {
-      lines.add((group, "fault", 0))
+      lines.push(Line { group, name: "fault" })
     } else if occupant is none {
-      lines.add((group, "idle {is_staffed}", idle))
+      lines.push(Line { group, name: "idle {staffing}", rate: prices.idle })
     } else {
-      lines.add((group, "displaced", 0))
+      lines.push(Line { group, name: "displaced" })
     }
   }
 
   var is_paid = holder is not none or occupant is not none
-  given_up = world.bookings.filter(each => each.covers(hour) and not each.is_live(hour))
-  for booking in reverse given_up.sorted_by(each => (fee(each), each.canceled_at else 0, each.id)) {
-    if fee(booking) == 0 {
-      lines.add((booking.group, "in time {booking.id}", 0))
+  for each in canceled {
+    if not each.booking.covers(minute) or each.booking.is_live(minute) { continue }
+    group = each.booking.group
+    terms = "{each.booking.id}, {each.notice} days, {each.percent}%"
+    if each.percent == 0 {
+      lines.push(Line { group, name: "in time {terms}" })
     } else if is_faulty {
-      lines.add((booking.group, "fault", 0))
+      lines.push_unique(Line { group, name: "fault" })
     } else if is_paid {
-      lines.add((booking.group, "filled {booking.id}", 0))
+      lines.push(Line { group, name: "filled {terms}" })
     } else {
-      lines.add((booking.group, "fee {booking.id} {is_staffed}", idle * fee(booking) / 100))
+      name = "fee {terms} {staffing}"
+      lines.push(Line { group, name, rate: prices.idle, percent: each.percent })
       is_paid = true
     }
   }
@@ -121,56 +98,56 @@ fn model_hour(world: World, hour: Int) -> Set<(Text, Text, Int)> {
   lines
 }
 
+fn model_minutes(world: World) -> Map<Line, Int> {
+  canceled = cancellations(world)
+  var minutes = Map<Line, Int>()
+  for minute in world.middle - 3 * day..world.middle + 5 * day {
+    for line in lines_at(world, canceled, minute) { minutes.increment(line) }
+  }
+
+  minutes
+}
+
+fn describe(group: Str, name: Str, minutes: Int, rate: Int, cents: Int) -> Text {
+  "{group}: {name}: {minutes} minutes at {rate}, {cents} cents"
+}
+
 fn model_lines(world: World) -> List<Text> {
-  var sums = Map<(Text, Text), (Int, Int)>()
-  for hour in 23 * 24..last_hour {
-    for (group, name, cents) in model_hour(world, hour) {
-      edit sum = sums.get_or_insert((group, name), (0, 0))
-      sum = (sum.0 + 60, sum.1 + cents)
-    }
+  var lines = List<Text>(), totals = Map<Text, Int>()
+  for line, minutes in model_minutes(world) {
+    cents = (line.rate * minutes * line.percent + 3000) / 6000
+    lines.push(describe(line.group, line.name, minutes, line.rate, cents))
+    totals.get_or_insert(line.group, 0) += cents
   }
 
-  sums.map((key, sum) => "{key.0}: {key.1}: {sum.0} minutes, {sum.1} cents").sorted()
+  (lines + totals.map((group, cents) => "{group}: total {cents}")).sorted()
 }
 
-fn Event.span(self) -> Span { Span { from: march(1, @from), to: march(1, @to) } }
-
-fn records_of(world: World) -> Records {
-  Records {
-    calendar: office(),
-    tariff: sample_tariff(),
-    reservations: world.bookings.map(each => Reservation {
-      id: each.id,
-      group: each.group,
-      span: each.span(),
-      canceled_at: if each.canceled_at is some(hour) { march(1, hour) } else { none },
-    }),
-    occupancy: world.stays.map(each => Occupancy { group: each.group, span: each.span() }),
-    fan_runs: world.fans.map(each => each.span()),
-    faults: world.faults.map(each => each.span()),
-  }
+fn terms_of(each: Cancellation) -> Text {
+  "{each.reservation}, {each.notice_days} days, {each.percent}%"
 }
 
-fn real_lines(world: World) -> List<Text> {
+fn real_lines(all: [Bill]) -> List<Text> {
   var lines = List<Text>()
-  for bill in bills.of(records_of(world)) {
+  for bill in all {
     for line in bill.charged {
-      name = if line.use is :canceled(each) { "fee {each.reservation}" } else { "{line.use}" }
-      lines.push(
-        "{bill.group}: {name} {line.is_staffed}: {line.minutes} minutes, {line.amount.units} cents"
-      )
+      use = if line.use is :canceled(each) { "fee {terms_of(each)}" } else { "{line.use}" }
+      name = if line.is_staffed { "{use} staffed" } else { "{use} unstaffed" }
+      lines.push(describe(bill.group, name, line.minutes, line.rate.units, line.amount.units))
     }
 
     for line in bill.waived {
       name = match line.reason {
         :fault => "fault"
         :displaced => "displaced"
-        :canceled_in_time(each) => "in time {each.reservation}"
-        :filled_again(each) => "filled {each.reservation}"
+        :canceled_in_time(each) => "in time {terms_of(each)}"
+        :filled_again(each) => "filled {terms_of(each)}"
       }
 
-      lines.push("{bill.group}: {name}: {line.minutes} minutes, 0 cents")
+      lines.push(describe(bill.group, name, line.minutes, 0, 0))
     }
+
+    lines.push("{bill.group}: total {bill.total.units}")
   }
 
   lines.sorted()
@@ -178,21 +155,28 @@ fn real_lines(world: World) -> List<Text> {
 
 test "the bills match the model" (seed: u64) {
   world = draw_world(seed)
-  expect real_lines(world) == model_lines(world)
+  expect real_lines(bills.of(world.records())) == model_lines(world)
 }
 
-test "the drawn worlds have every kind of line" {
-  var lines = ""
-  for seed in 0..50 { lines += model_lines(draw_world(u64(seed))).join("\n") }
+test "the drawn worlds have every kind of line, and half a cent to round" {
+  var names = "", has_half_cent = false
+  for seed in 0..50 {
+    for line, minutes in model_minutes(draw_world(u64(seed))) {
+      names += ": {line.name}"
+      if line.rate * minutes * line.percent % 6000 == 3000 { has_half_cent = true }
+    }
+  }
+
   kinds = [
     ": setup", ": running", "overrun_setup", "overrun_running", "idle", "fee", "fault", "displaced",
     "in time", "filled",
   ]
-  expect kinds.all(kind => lines.contains(kind))
+  expect kinds.all(kind => names.contains(kind))
+  expect has_half_cent
 }
 
 test "the order of the records doesn't matter" (seed: u64) {
-  records = records_of(draw_world(seed))
+  records = draw_world(seed).records()
   backward = Records {
     ..records,
     reservations: records.reservations.reversed(),
