@@ -1,38 +1,46 @@
 // Compares whole bills with a slow model that goes through the records a minute at a time. The
 // model is written from SPEC.md and NOTES.md, and calls none of the billing code.
 import ./bills { Bill }
-import ./helpers { march }
+import ./helpers { utc }
 import ./records { Records }
 import ./rules { Cancellation }
-import ./worlds { Event, World, day, draw_world, hour }
+import ./spans { Span }
+import ./worlds { Event, Place, World, day, draw_world }
 
 // A line of a group's bill. A free one has no rate.
 data Line { group: Text, name: Text, rate: Int = 0, percent: Int = 100 }
 
 data Canceled { booking: Event, notice: Int, percent: Int }
 
-// Day 0 was a Thursday.
-fn is_working(date: Int) -> Bool { (date + 3).floor_mod(7) < 5 and date != march(26, 0) / day }
+// The first and last minutes of a day's staffed hours.
+data Shift { first: Int, last: Int }
 
-fn is_staffed(minute: Int) -> Bool {
-  is_working(minute / day) and 8 * hour <= minute % day < 18 * hour
-}
-
-fn notice(at: Int, start: Int) -> Int {
-  var days = 0
-  for date in at / day..=start / day {
-    if is_working(date) and at <= date * day + 8 * hour and date * day + 18 * hour <= start {
-      days += 1
+// Watches the clocks, and keeps the latest time that they've reached, so that going back over a
+// shift's times doesn't open it again.
+fn shifts_of(world: World) -> List<Shift> {
+  staffing = world.staffing
+  length = (staffing.closes - staffing.opens - 1).floor_mod(day) + 1
+  change = utc(world.place.change)
+  var shifts = Map<Int, Shift>(), reached = Int.min_value()
+  for minute in world.middle - 15 * day..world.middle + 6 * day {
+    offset = if minute < change { world.place.before } else { world.place.after }
+    reached = max(reached, minute + offset)
+    date = (reached - staffing.opens).floor_div(day)
+    weekday = (date + 3).floor_mod(7)  // Day 0 was a Thursday.
+    is_working = staffing.weekdays.has(weekday) and not staffing.holidays.has(date)
+    if is_working and reached < date * day + staffing.opens + length {
+      shifts.get_or_insert(date, Shift { first: minute, last: minute }).last = minute
     }
   }
 
-  days
+  shifts.values()
 }
 
 // Returns the canceled bookings, each before any that it would pay in place of.
-fn cancellations(world: World) -> List<Canceled> {
+fn cancellations(world: World, shifts: [Shift]) -> List<Canceled> {
   found = world.bookings.filter_map(booking => {
-    days = notice(try booking.canceled_at, booking.from)
+    at = try booking.canceled_at
+    days = shifts.count(shift => at <= shift.first and shift.last < booking.from)
     tier =
       world.tiers.sorted_by(each => each.notice_under).first_where(each => days < each.notice_under)
     Canceled { booking, notice: days, percent: tier?.percent else 0 }
@@ -44,8 +52,8 @@ fn cancellations(world: World) -> List<Canceled> {
 }
 
 // Returns each line that gets this minute.
-fn lines_at(world: World, canceled: [Canceled], minute: Int) -> List<Line> {
-  (prices, staffing) = if is_staffed(minute) {
+fn lines_at(world: World, shifts: [Shift], canceled: [Canceled], minute: Int) -> List<Line> {
+  (prices, staffing) = if shifts.any(shift => shift.first <= minute <= shift.last) {
     (world.staffed, "staffed")
   } else {
     (world.unstaffed, "unstaffed")
@@ -99,10 +107,11 @@ fn lines_at(world: World, canceled: [Canceled], minute: Int) -> List<Line> {
 }
 
 fn model_minutes(world: World) -> Map<Line, Int> {
-  canceled = cancellations(world)
+  shifts = shifts_of(world)
+  canceled = cancellations(world, shifts)
   var minutes = Map<Line, Int>()
   for minute in world.middle - 3 * day..world.middle + 5 * day {
-    for line in lines_at(world, canceled, minute) { minutes.increment(line) }
+    for line in lines_at(world, shifts, canceled, minute) { minutes.increment(line) }
   }
 
   minutes
@@ -173,6 +182,30 @@ test "the drawn worlds have every kind of line, and half a cent to round" {
   ]
   expect kinds.all(kind => names.contains(kind))
   expect has_half_cent
+}
+
+test "the drawn worlds have night shifts, round-the-clock shifts and every place" {
+  all = List.filled_by(50, seed => draw_world(u64(seed)))
+  expect all.any(world => world.staffing.closes < world.staffing.opens)
+  expect all.any(world => world.staffing.closes == world.staffing.opens)
+  expect Place.all.all(place => all.any(world => world.place == place))
+}
+
+// Whole bills seldom begin or end at a clock change, which is where a shift is most easily missed.
+test "the calendar matches the model in short periods around a clock change" (seed: u64) {
+  world = draw_world(seed)
+  shifts = shifts_of(world)
+  calendar = world.records().calendar
+  edges = [-1500, -61, -30, -1, 0, 1, 30, 61, 1500].map(step => utc(world.place.change) + step)
+  for i, from in edges {
+    for to in edges[i + 1..] {
+      touched = shifts.filter(shift => from <= shift.last and shift.first < to)
+      expect calendar.staffed(Span { from, to })
+        == touched.map(shift => Span { from: max(from, shift.first), to: min(to, shift.last + 1) })
+      expect calendar.notice_days(from, to)
+        == shifts.count(shift => from <= shift.first and shift.last < to)
+    }
+  }
 }
 
 test "the order of the records doesn't matter" (seed: u64) {

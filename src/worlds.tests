@@ -1,6 +1,9 @@
 // Draws a facility and a crowded week of its records, as plain numbers.
 import random { Rng }
-import ./helpers { march, office }
+import time
+import tzdata
+import ./calendar { Calendar, Weekday }
+import ./helpers { utc }
 import ./records { Occupancy, Records, Reservation }
 import ./spans { Span }
 import ./tariff { FeeTier, Money, Rates, Tariff }
@@ -14,8 +17,30 @@ pub data Event { group: Text, from: Int, to: Int, canceled_at: Int? = none, id: 
 // Prices are cents for an hour.
 pub data Prices { setup: Int, running: Int, idle: Int }
 
+// The clocks are `before` minutes ahead of UTC until `change`, and `after` from then on. These are
+// written out, so that the model needs no time zone library.
+pub table Place | zone: Str             | change: Str        | before: Int | after: Int {
+  nowhere       | "UTC"                 | "2027-03-27T00:00" | 0           | 0
+  spring        | "Europe/Berlin"       | "2027-03-28T01:00" | 60          | 120
+  autumn        | "Europe/Berlin"       | "2027-10-31T01:00" | 120         | 60
+  half_an_hour  | "Australia/Lord_Howe" | "2027-04-03T15:00" | 660         | 630
+  no_midnight   | "America/Santiago"    | "2027-09-05T04:00" | -240        | -180
+  two_midnights | "America/St_Johns"    | "2010-11-07T02:31" | -150        | -210
+  day_skipped   | "Pacific/Apia"        | "2011-12-30T10:00" | -600        | 840
+  day_repeated  | "Pacific/Kwajalein"   | "1969-09-30T13:00" | 660         | -720
+}
+
+pub data Staffing {
+  weekdays: List<Int>,  // Monday is 0.
+  holidays: List<Int>,  // Days since 1970.
+  opens: Int,           // Minutes since midnight.
+  closes: Int,
+}
+
 pub data World {
-  middle: Int,  // Every time is in the two weeks before this one, or in the week after.
+  place: Place,
+  middle: Int,  // Every time is in the two weeks before this one, or in the five days after.
+  staffing: Staffing,
   staffed: Prices,
   unstaffed: Prices,
   tiers: List<FeeTier>,
@@ -84,11 +109,39 @@ fn draw_tiers(edit rng: Rng) -> List<FeeTier> {
   tiers
 }
 
+// Many shifts open or close at a time that the clocks skip or repeat.
+fn draw_clock(edit rng: Rng, place: Place) -> Int {
+  near_change = utc(place.change) + place.before + pick(edit rng, [-60, -30, -1, 0, 1, 30, 60])
+  anywhere = draw_minutes(edit rng, 24)
+  pick(edit rng, [0, near_change.floor_mod(day), anywhere])
+}
+
+fn draw_staffing(edit rng: Rng, place: Place) -> Staffing {
+  var staffing = Staffing { weekdays: [], holidays: [], opens: 8 * hour, closes: 18 * hour }
+  for weekday in 0..7 {
+    if rng.below(4) > 0 { staffing.weekdays.push(weekday) }
+  }
+
+  for _ in 0..rng.below(3) {
+    staffing.holidays.push(utc(place.change) / day + rng.between(-7, 3))
+  }
+
+  if rng.below(4) > 0 {
+    staffing.opens = draw_clock(edit rng, place)
+    staffing.closes = draw_clock(edit rng, place)
+  }
+
+  staffing
+}
+
 pub fn draw_world(seed: u64) -> World {
   var rng = random.new(seed)
-  middle = march(27, 0)
+  place = pick(edit rng, Place.all)
+  middle = utc(place.change).floor_div(hour) * hour
   var world = World {
+    place,
     middle,
+    staffing: draw_staffing(edit rng, place),
     staffed: draw_prices(edit rng),
     unstaffed: draw_prices(edit rng),
     tiers: draw_tiers(edit rng),
@@ -116,9 +169,17 @@ fn Prices.rates(self) -> Rates {
   Rates { setup: Money.units(@setup), running: Money.units(@running), idle: Money.units(@idle) }
 }
 
+fn clock(minutes: Int) -> time.TimeOfDay { time.TimeOfDay.from_ms_since_midnight(minutes * 60_000) }
+
 pub fn World.records(self) -> Records {
   Records {
-    calendar: office(),
+    calendar: Calendar {
+      zone: tzdata.load(@place.zone) else panic("not a zone"),
+      working_days: @staffing.weekdays.map(weekday => Weekday.all[weekday]),
+      holidays: Set.of(@staffing.holidays.map(date => time.Date.from_day_number(date))),
+      opens: clock(@staffing.opens),
+      closes: clock(@staffing.closes),
+    },
     tariff: Tariff {
       staffed: @staffed.rates(),
       unstaffed: @unstaffed.rates(),
