@@ -5,7 +5,8 @@ import ./helpers { utc }
 import ./records { Records }
 import ./rules { Cancellation }
 import ./spans { Span }
-import ./worlds { Event, Place, World, day, draw_world }
+import ./timeline { Clash }
+import ./worlds { Event, Place, World, day, draw_careless_world, draw_world }
 
 // A line of a group's bill. A free one has no rate.
 data Line { group: Text, name: Text, rate: Int = 0, percent: Int = 100 }
@@ -132,6 +133,23 @@ fn model_lines(world: World) -> List<Text> {
   (lines + totals.map((group, cents) => "{group}: total {cents}")).sorted()
 }
 
+// Returns each way to report the first minute that two groups share.
+fn first_clashes(world: World) -> List<Clash> {
+  var found = List<Clash>()
+  for at in world.middle - 3 * day..world.middle + 5 * day {
+    found += rivals_at(world.bookings, at).map(groups => Clash { kind: :both_hold, groups, at })
+    found += rivals_at(world.stays, at).map(groups => Clash { kind: :both_occupy, groups, at })
+    if not found.is_empty() { break }
+  }
+
+  found
+}
+
+fn rivals_at(events: [Event], minute: Int) -> List<(Text, Text)> {
+  groups = events.filter(each => each.is_live(minute)).map(each => each.group)
+  groups.flat_map(a => groups.filter(b => b != a).map(b => (a, b)))
+}
+
 fn terms_of(each: Cancellation) -> Text {
   "{each.reservation}, {each.notice_days} days, {each.percent}%"
 }
@@ -165,6 +183,23 @@ fn real_lines(all: [Bill]) -> List<Text> {
 test "the bills match the model" (seed: u64) {
   world = draw_world(seed)
   expect real_lines(bills.of(world.records())) == model_lines(world)
+}
+
+test "records are refused at the first minute that two groups share, and else billed" (seed: u64) {
+  world = draw_careless_world(seed)
+  clashes = first_clashes(world)
+  all = bills.of(world.records()) catch Clash(clash) {
+    expect clashes.has(clash)
+    return
+  }
+
+  expect clashes.is_empty()
+  expect real_lines(all) == model_lines(world)
+}
+
+test "the careless worlds have both kinds of clash, and some have neither" {
+  kinds = List.filled_by(50, seed => first_clashes(draw_careless_world(u64(seed))).first()?.kind)
+  expect kinds.has(:both_hold) and kinds.has(:both_occupy) and kinds.has(none)
 }
 
 test "the drawn worlds have every kind of line, and half a cent to round" {

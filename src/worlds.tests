@@ -163,6 +163,21 @@ pub fn draw_world(seed: u64) -> World {
   world
 }
 
+// Adds a booking or a stay, which may clash. Many overlap another by one minute, or only touch it.
+pub fn draw_careless_world(seed: u64) -> World {
+  var world = draw_world(seed), rng = random.stream(seed, 1)
+  edit events = if rng.below(2) == 0 { world.bookings } else { world.stays }
+  var added = Event { ..draw_event(edit rng, world.middle, 12), id: "added" }
+  if rng.below(2) == 0 and rng.choice(events) is some(other) {
+    from = other.canceled_at else other.to
+    added.from = from.clamp(other.from + 1, other.to) - rng.below(2)
+    added.to = added.from + rng.between(1, hour)
+  }
+
+  events.insert(rng.below(events.size + 1), added)
+  world
+}
+
 fn Event.span(self) -> Span { Span { from: @from, to: @to } }
 
 fn Prices.rates(self) -> Rates {
