@@ -1,4 +1,5 @@
 import ./helpers { example, hours, utc }
+import ./worlds { draw_world }
 
 // Says what's wrong with the example once `before` is changed to `after`.
 fn mistake(before: Str, after: Str) -> Text {
@@ -17,8 +18,29 @@ test "the example is read, in its own time zone" {
   expect found.tariff.unstaffed.running == 350.00
 }
 
+test "drawn records are read as they were written" (seed: u64) {
+  world = draw_world(seed)
+  (found, meant) = (read(world.json()), world.records())
+  expect found.calendar.zone.name() == meant.calendar.zone.name()
+  expect found.calendar.working_days == meant.calendar.working_days
+  expect found.calendar.holidays == meant.calendar.holidays
+  expect found.calendar.opens == meant.calendar.opens
+  expect found.calendar.closes == meant.calendar.closes
+  expect found.tariff == meant.tariff
+  expect found.reservations == meant.reservations
+  expect found.occupancy == meant.occupancy
+  expect found.fan_runs == meant.fan_runs
+  expect found.faults == meant.faults
+}
+
+test "an accent that's encoded in two ways doesn't make two groups" {
+  source = example.replace("Cycling", "V\u{e9}lo").replace("Airfoils", "Ve\u{301}lo")
+  expect read(source) fails Invalid { path: "reservations[2].group", .. }
+}
+
 test "a mistake in the records is refused, with its place" {
   expect mistake(`"R2"`, `"R1"`) == "reservations[1].id: is the id of an earlier reservation"
+  expect mistake(`"R2"`, `""`) == "reservations[1].id: can't be blank"
   expect mistake(`"Cycling"`, `" "`) == "reservations[2].group: can't be blank"
   expect mistake(`{"group": "Bridges"`, `{"group": "bridges "`)
     == `occupancy[1].group: is spelled "Bridges" elsewhere`
@@ -28,6 +50,7 @@ test "a mistake in the records is refused, with its place" {
     == "reservations[2].canceled_at: must be a date and a time, such as 2027-03-01T08:00"
   expect mistake(`"faults"`, `"fault"`)
     == "fault: line 36: fault isn't allowed here. Did you mean faults?"
+  expect mistake(`"faults"`, `"faults": [], "faults"`) == "faults: appears twice"
 }
 
 test "a mistake in the settings is refused, with its place" {

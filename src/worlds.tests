@@ -1,7 +1,9 @@
 // Draws a facility and a crowded week of its records, as plain numbers.
+import json
 import random { Rng }
 import time
 import tzdata
+import zone
 import ./calendar { Calendar, Weekday }
 import ./helpers { utc }
 import ./records { Occupancy, Records, Reservation }
@@ -210,4 +212,68 @@ pub fn World.records(self) -> Records {
     fan_runs: @fans.map(each => each.span()),
     faults: @faults.map(each => each.span()),
   }
+}
+
+// Writes the local time, or UTC within a day of the clock change.
+fn World.written(self, minute: Int) -> Text {
+  change = utc(@place.change)
+  if (minute - change).abs() <= day { return zone.format(`"%FT%H:%MZ"`, spans.moment(minute)) }
+  offset = if minute < change { @place.before } else { @place.after }
+  zone.format(`"%FT%H:%M"`, spans.moment(minute + offset))
+}
+
+fn object(fields: [(Str, Text)]) -> Text {
+  "\{" + fields.map(((name, value)) => "{json.quote(name)}: {value}").join(", ") + "}"
+}
+
+fn array(items: [Text]) -> Text { "[" + items.join(", ") + "]" }
+
+fn World.events_json(self, events: [Event], has_group: Bool = false) -> Text {
+  array(events.map(event => {
+    var fields: List<(Str, Text)> = [("from", @written(event.from)), ("to", @written(event.to))]
+    if has_group { fields.push(("group", json.quote(event.group))) }
+    if event.id != "" { fields.push(("id", json.quote(event.id))) }
+    if event.canceled_at is some(at) { fields.push(("canceled_at", @written(at))) }
+    object(fields)
+  }))
+}
+
+fn Prices.json(self) -> Text {
+  object([
+    ("setup", "{Money.units(@setup)}"),
+    ("running", "{Money.units(@running)}"),
+    ("idle", "{Money.units(@idle)}"),
+  ])
+}
+
+fn Staffing.json(self) -> Text {
+  object([
+    ("working_days", array(@weekdays.map(weekday => json.quote(Weekday.all[weekday].name)))),
+    ("holidays", array(@holidays.map(date => json.quote("{time.Date.from_day_number(date)}")))),
+    ("opens", json.quote("{clock(@opens)}")),
+    ("closes", json.quote("{clock(@closes)}")),
+  ])
+}
+
+// The file that the manager would write.
+pub fn World.json(self) -> Text {
+  fees = @tiers.map(tier => {
+    object([("notice_under", "{tier.notice_under}"), ("percent", "{tier.percent}")])
+  })
+
+  tariff = object([
+    ("staffed", @staffed.json()),
+    ("unstaffed", @unstaffed.json()),
+    ("cancellation_fees", array(fees)),
+  ])
+
+  object([
+    ("time_zone", json.quote(@place.zone)),
+    ("staffing", @staffing.json()),
+    ("tariff", tariff),
+    ("reservations", @events_json(@bookings, has_group: true)),
+    ("occupancy", @events_json(@stays, has_group: true)),
+    ("fan_runs", @events_json(@fans)),
+    ("faults", @events_json(@faults)),
+  ])
 }
