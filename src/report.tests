@@ -1,0 +1,117 @@
+// Reads the printed tables back, as a group would when it checks its bill.
+import ./helpers { march }
+import ./worlds { draw_world }
+
+// A line of a printed bill. A free one ends in "(free)", as it does in the timeline.
+data Printed { group: Text, label: Text, minutes: Int, prices: List<Text> }
+
+fn cells(row: Str) -> List<Text> {
+  row.split_text("  ").filter(cell => not cell.is_blank()).map(cell => Text(cell.trim()))
+}
+
+fn minutes_in(cell: Str) -> Int {
+  (whole, some(part)) = cell.cut(':') else panic("not hours and minutes")
+  expect part.size == 2 and part < "60"
+  (whole.to_int() else panic("not hours")) * 60 + (part.to_int() else panic("not minutes"))
+}
+
+fn read_bills(text: Str) -> List<Printed> {
+  var lines = List<Printed>(), group = ""
+  for row in text.lines() {
+    match cells(row) {
+      [] => {}
+      [name, "Hours", "Rate", "Amount"] => group = name
+      ["Total", total] => lines.push(Printed { group, label: "Total", minutes: 0, prices: [total] })
+      [label, time, "free"] => lines.push(Printed {
+        group,
+        label: "{label} (free)",
+        minutes: minutes_in(time),
+        prices: [],
+      })
+      [label, time, rate, amount] =>
+        lines.push(Printed { group, label, minutes: minutes_in(time), prices: [rate, amount] })
+      else => panic("not a row of a bill")
+    }
+  }
+
+  lines
+}
+
+// Returns the minutes that the timeline shows for each group and label.
+fn add_up_timeline(text: Str, clocks: Zone) -> Map<(Text, Text), Int> {
+  var sums = Map<(Text, Text), Int>(), minutes = 0, staffing = "", end = Int.min_value()
+  var is_charged = false
+  for row in text.lines()[1..] {
+    var rest = cells(row)
+    if not row.starts_with(" ") {
+      start = local_times.read(rest[0], clocks)
+      expect start >= end
+      end = local_times.read(rest[1], clocks)
+      minutes = minutes_in(rest[2])
+      expect minutes == end - start
+      staffing = rest[3]
+      is_charged = false
+      rest.remove_range(0, 4)
+    }
+
+    if rest == ["Fan on with nobody in the tunnel"] { continue }
+    [group, what] = rest else panic("not a row of a timeline")
+    if what.ends_with("(free)") {
+      sums.get_or_insert((group, what), 0) += minutes
+    } else {
+      expect not is_charged
+      is_charged = true
+      sums.get_or_insert((group, "{what}, {staffing}"), 0) += minutes
+    }
+  }
+
+  sums
+}
+
+test "the timeline adds up to the printed bills, line by line" (seed: u64) {
+  records = draw_world(seed).records()
+  clocks = records.calendar.zone
+  lines = read_bills(bills_text(bills.of(records))).filter(line => line.label != "Total")
+  billed = Map.of(lines, line => ((line.group, line.label), line.minutes))
+  expect billed.size == lines.size
+  expect add_up_timeline(timeline_text(records.stretches(), clocks), clocks) == billed
+}
+
+fn printed_lines(bill: Bill) -> List<Printed> {
+  group = bill.group
+  charged = bill.charged.map(line => Printed {
+    group,
+    label: use_label(line.use) + if line.is_staffed { ", staffed" } else { ", unstaffed" },
+    minutes: line.minutes,
+    prices: ["{line.rate}", "{line.amount}"],
+  })
+
+  waived = bill.waived.map(line => {
+    Printed {
+      group,
+      label: "{reason_label(line.reason)} (free)",
+      minutes: line.minutes,
+      prices: [],
+    }
+  })
+
+  charged + waived + [Printed { group, label: "Total", minutes: 0, prices: ["{bill.total}"] }]
+}
+
+test "the printed bills have every line, rate, amount and total" (seed: u64) {
+  all = bills.of(draw_world(seed).records())
+  expect read_bills(bills_text(all)) == all.flat_map(bill => printed_lines(bill))
+}
+
+// The example's bills have the other labels.
+test "a cancellation that was in time shows its notice" {
+  early = Cancellation {
+    reservation: "R1",
+    group: "a",
+    at: march(1, 0),
+    notice_days: 1,
+    percent: 0,
+  }
+
+  expect reason_label(:canceled_in_time(early)) == "Canceled R1, 1 working day ahead"
+}
