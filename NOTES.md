@@ -40,6 +40,8 @@ SPEC.md is a short brief. These are the answers that the program uses until the 
 - Bills are sorted by group, and a group that owes nothing still gets one. They cover the whole file.
 - Time is billed as it passes, so a day on which the clocks change has 23 or 25 hours. A shift
   belongs to the day on which it opens, and opens and closes when the clocks first reach its times.
+  A shift that a clock change skips altogether isn't a day of notice.
+- Of several clashes between groups, the earliest is reported.
 - A file is refused, at its first mistake, for:
   - an unknown field, a blank name or id, or a reservation id that's used twice
   - two group names that differ only in case, spaces at the ends or how an accent is encoded

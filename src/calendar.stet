@@ -14,50 +14,165 @@ pub data Calendar {
   closes: time.TimeOfDay,
 }
 
+const minutes_per_day = 24 * 60
+
+// A Zone's clocks are always less than this many days from UTC.
+const max_days_off = 8
+
+// Days since 1970, for each date that has a next one.
+const first_day = -719_528
+const end_day = 2_932_896
+type Day = Int where first_day <= it < end_day
+
+// Whether a minute is in the shift of any working day.
+pub spec fn Calendar.is_staffed(self, minute: Int) -> Bool {
+  any day: Day { @works_on(day) and @opening(day) <= minute < @closing(day) }
+}
+
+// The number of working days whose whole shift lies between two minutes.
+pub spec fn Calendar.days_between(self, from: Int, to: Int) -> Int {
+  range_list(first_day, end_day).count(day => @is_between(day, from, to))
+}
+
+spec fn Calendar.is_between(self, day: Int, from: Int, to: Int) -> Bool {
+  first_day <= day < end_day and @works_on(day) and from <= @opening(day) < @closing(day) <= to
+}
+
+// Day 0 was a Thursday.
+spec fn Calendar.works_on(self, day: Day) -> Bool {
+  weekday: Weekday = match day.floor_mod(7) {
+    0 => :thu
+    1 => :fri
+    2 => :sat
+    3 => :sun
+    4 => :mon
+    5 => :tue
+    else => :wed
+  }
+
+  @working_days.has(weekday) and not @holidays.has(time.date_of_epoch_day(day))
+}
+
+spec fn Calendar.opening(self, day: Day) -> Int {
+  @first_minute_at(time.date_of_epoch_day(day), @opens)
+}
+
+spec fn Calendar.closing(self, day: Day) -> Int {
+  is_overnight = @closes.ms_since_midnight() <= @opens.ms_since_midnight()
+  @first_minute_at(time.date_of_epoch_day(if is_overnight { day + 1 } else { day }), @closes)
+}
+
 // Returns the staffed parts of `period`, in order.
 pub fn Calendar.staffed(self, period: Span) -> List<Span> {
-  @shifts_around(period).filter_map(((opens, closes)) => period.part(opens, closes))
+  claim every minute: Int {
+    (any span in result { span.has(minute) }) == (period.has(minute) and @is_staffed(minute))
+  }
+
+  var found = List<Span>()
+  (first, end) = days_around(period)
+  for day in first..end {
+    invariant every minute: Int {
+      (any span in found { span.has(minute) })
+        == (period.has(minute) and any done in first..day {
+          @works_on(done) and @opening(done) <= minute < @closing(done)
+        })
+    }
+
+    if not @is_working_day(day) { continue }
+    if period.part(@opens_on(day), @closes_on(day)) is some(part) { found.push(part) }
+  }
+
+  found
 }
 
 // Counts the working days whose whole shift lies between a cancellation and the start of its
 // reservation.
 pub fn Calendar.notice_days(self, canceled_at: Minute, start: Minute) -> Size {
+  claim result == @days_between(canceled_at, start)
+
   if canceled_at >= start { return 0 }
-  shifts = @shifts_around(Span { from: canceled_at, to: start })
-  shifts.count(((opens, closes)) => canceled_at <= opens and closes <= start)
+  var days = 0
+  (first, end) = days_around(Span { from: canceled_at, to: start })
+  for day in first..end {
+    invariant days
+      == range_list(first_day, day).count(done => @is_between(done, canceled_at, start))
+
+    if not @is_working_day(day) { continue }
+    opens = @opens_on(day)
+    if opens < canceled_at or opens >= start { continue }
+    if opens < @closes_on(day) <= start { days += 1 }  // A clock change can skip a whole shift.
+  }
+
+  // The days after the last one add nothing.
+  prove every day in range_list(end, end_day) { not @is_between(day, canceled_at, start) }
+  prove range_list(first_day, end_day) == range_list(first_day, end) + range_list(end, end_day)
+  days
 }
 
-fn Calendar.is_working_day(self, date: time.Date) -> Bool {
+pub proof fn canceling_earlier_gives_no_less_notice(
+  calendar: Calendar,
+  earlier: Int,
+  later: Int,
+  start: Int,
+) {
+  require earlier <= later
+  claim calendar.days_between(later, start) <= calendar.days_between(earlier, start)
+}
+
+// Returns the first day whose shift may touch `period`, and the day after the last. The local dates
+// at the period's ends wouldn't do, since clocks can go back to an earlier date.
+fn days_around(period: Span) -> (Day, Day) {
+  // A night shift may have begun the day before.
+  first = period.from.floor_div(minutes_per_day) - max_days_off - 1
+  (first, period.to.floor_div(minutes_per_day) + max_days_off + 1)
+}
+
+proof fn shift_is_near(calendar: Calendar, day: Day) {
+  about calendar.works_on(day)
+  claim calendar.opening(day) >= (day - max_days_off) * minutes_per_day
+  claim calendar.closing(day) <= (day + 2 + max_days_off) * minutes_per_day
+}
+
+fn Calendar.is_working_day(self, day: Day) -> Bool {
+  claim result == @works_on(day)
+
+  date = time.Date.from_day_number(day)
   @working_days.has(Weekday.all[date.weekday() - 1]) and not @holidays.has(date)
 }
 
-// Returns when each shift that may touch `period` opens and closes. They aren't Spans, since one
-// may reach past the range of a Minute.
-fn Calendar.shifts_around(self, period: Span) -> List<(Int, Int)> {
-  // A night shift may have begun the day before. Clocks that go back over midnight can show an
-  // earlier date than they already have, hence the day after.
-  first = add_days(@zone.to_local(spans.moment(period.from)).date, -1)
-  last = add_days(@zone.to_local(spans.moment(period.to)).date, 1)
-  first.through(last).filter_map(date => @shift_on(date))
+// This isn't a Minute, since a shift may reach past their range.
+fn Calendar.opens_on(self, day: Day) -> Int {
+  claim result == @opening(day)
+
+  @first_minute_at(time.Date.from_day_number(day), @opens)
 }
 
-fn Calendar.shift_on(self, date: time.Date) -> (Int, Int)? {
-  if not @is_working_day(date) { return none }
-  opens = @first_minute_at(date, @opens)
-  closes = @first_minute_at(if @opens < @closes { date } else { add_days(date, 1) }, @closes)
-  if opens < closes { (opens, closes) } else { none }  // A clock change can skip a whole shift.
+fn Calendar.closes_on(self, day: Day) -> Int {
+  claim result == @closing(day)
+
+  @first_minute_at(time.Date.from_day_number(if @opens < @closes { day } else { day + 1 }), @closes)
 }
 
 // Returns the first minute that starts with the clocks showing this time or a later one.
 fn Calendar.first_minute_at(self, date: time.Date, clock: time.TimeOfDay) -> Int {
+  spec wall = zone.LocalTime { date, time: clock }
+
+  // If the clocks ever show this time, the minute starts within 60 s of when they first do.
+  claim every shown: Moment {
+    if 0 < date.year < 9999 and @zone.shows(shown, wall) {
+      (result - 1) * 60_000_000 < shown.micros() and any first: Moment {
+        @zone.shows(first, wall) and first.micros() <= result * 60_000_000
+      }
+    }
+  }
+
+  claim (result * 60_000 - date.at(clock).ms()).abs() <= max_days_off * minutes_per_day * 60_000
+
   reached = match @zone.to_moment(zone.LocalTime { date, time: clock }) {
     :unique(moment) | :ambiguous(moment, _) => moment
-    :skipped(before, _) => @zone.next_change(before) else panic("a change skipped this time")
+    // The clocks jump over this time, at a change that's between these two.
+    :skipped(before, after) => min(@zone.next_change(before) else after, after)
   }
 
   reached.ms().ceil_div(60_000)
-}
-
-fn add_days(date: time.Date, days: Int) -> time.Date {
-  date.plus_days(days) else panic("the days around a Minute have dates")
 }

@@ -1,3 +1,4 @@
+import tzdata
 import ./helpers { clock, hours, march, office, utc, utc_span }
 
 fn daily(zone_name: Str, opens: Str, closes: Str) -> Calendar {
@@ -62,4 +63,34 @@ test "the first and last minutes have a calendar" {
     utc_span("9998-12-31T00:00", "9999-01-01T00:00"),
   )
   expect always.staffed(day).sum(shift => shift.minutes()) == 1440
+}
+
+// No real zone does this, but a caller can build one.
+test "a shift is found however far the clocks go back after it" {
+  back = (spans.moment(march(3, 20)), zone.Offset { seconds: -3 * 86_400, name: "late" })
+  clocks = zone.Zone.from_changes(zone.Offset { seconds: 0, name: "UTC" }, [back])
+  calendar = Calendar { ..office(), zone: clocks }
+  expect calendar.staffed(hours(3, 0, 21)) == [hours(3, 8, 18)]
+  expect calendar.notice_days(march(1, 0), march(3, 19)) == 3
+  expect calendar.notice_days(march(1, 0), march(3, 21)) == 3
+}
+
+test "in every zone, a time that's skipped is reached as the clocks change" {
+  var skips = 0
+  for name in tzdata.names() {
+    calendar = office(name)
+    var change = spans.moment(utc("1800-01-01T00:00"))
+    while calendar.zone.next_change(change) is some(next) and next.seconds() < march(1, 0) * 60 {
+      change = next
+      first = calendar.zone.to_local(change - 1s).plus(1s) else panic("not a time")
+      last = calendar.zone.to_local(change).plus(-1s) else panic("not a time")
+      if first.date.at(first.time) > last.date.at(last.time) { continue }
+      skips += 1
+      for wall in [first, last] {
+        expect calendar.first_minute_at(wall.date, wall.time) == change.seconds().ceil_div(60)
+      }
+    }
+  }
+
+  expect skips > 10_000
 }
