@@ -59,6 +59,19 @@ test "a cancellation is forgiven to the extent that it's filled again" {
   expect b.total == 400.00
 }
 
+// A file with a repeated id is refused, but a caller can build such records.
+test "the order of the records doesn't decide a tie, even between cancellations with one id" {
+  first = Reservation { id: "R", group: "a", span: hours(8, 8, 18), canceled_at: march(5, 7) }
+  second = Reservation { ..first, group: "b" }
+  reservations: List<Reservation> = if each(false, true) {
+    [first, second]
+  } else {
+    [second, first]
+  }
+
+  expect of(Records { ..empty(), reservations }).map(bill => bill.total) == [0.00, 1000.00]
+}
+
 test "a line is rounded once, however many stretches it has" {
   stays = [9, 10, 11].map(hour => Occupancy {
     group: "a",

@@ -10,6 +10,16 @@ pub data Cancellation {
   percent: Percent,
 }
 
+// Whether `a` pays in place of `b` for a minute that both gave up. The last two only matter to a
+// caller who repeats an id, and keep the order of the records from deciding.
+pub spec fn outranks(a: Cancellation, b: Cancellation) -> Bool {
+  if a.percent != b.percent { return a.percent > b.percent }
+  if a.at != b.at { return a.at > b.at }
+  if a.reservation != b.reservation { return a.reservation > b.reservation }
+  if a.group != b.group { return a.group > b.group }
+  a.notice_days > b.notice_days
+}
+
 // All that's known about a minute.
 pub data Scene {
   is_staffed: Bool = false,
@@ -78,6 +88,7 @@ pub fn Scene.charge(self) -> Charge? {
       some(charge) => charge.use is :canceled(paid)
         and paid.percent > 0
         and @cancellations.all(other => other.percent <= paid.percent)
+        and every other in @cancellations { other == paid or outranks(paid, other) }
     }
   }
 
@@ -87,7 +98,10 @@ pub fn Scene.charge(self) -> Charge? {
   }
 
   if @holder is some(group) { return Charge { group, use: :idle } }
-  dearest = try @cancellations.max_by(each => (each.percent, each.at, each.reservation[..]))
+  dearest = try @cancellations.max_by(each => {
+    (each.percent, each.at, each.reservation[..], each.group[..], each.notice_days)
+  })
+
   if dearest.percent == 0 { return none }
   Charge { group: dearest.group, use: :canceled(dearest) }
 }
