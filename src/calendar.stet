@@ -26,11 +26,16 @@ type Day = Int where first_day <= it < end_day
 
 // Whether a minute is in the shift of any working day.
 pub spec fn Calendar.is_staffed(self, minute: Int) -> Bool {
+  opaque
   any day: Day { @works_on(day) and @opening(day) <= minute < @closing(day) }
 }
 
 // The number of working days whose whole shift lies between two minutes.
 pub spec fn Calendar.days_between(self, from: Int, to: Int) -> Int {
+  opaque
+
+  claim 0 <= result <= end_day - first_day
+
   range_list(first_day, end_day).count(day => @is_between(day, from, to))
 }
 

@@ -1,7 +1,8 @@
 // What the groups and the facility are promised about each minute, in terms of the manager's own
 // records. `Records.stretches` is proved to keep these. Nothing here runs.
 import ./records { Records, Reservation }
-import ./rules { Charge }
+import ./rules { Cancellation, Charge, outranks }
+import ./timeline { Clash }
 
 pub spec fn is_faulty(records: Records, minute: Int) -> Bool {
   any fault in records.faults { fault.has(minute) }
@@ -33,6 +34,72 @@ pub spec fn holds(records: Records, group: Text, minute: Int) -> Bool {
 pub spec fn is_taken(records: Records, minute: Int) -> Bool {
   (any stay in records.occupancy { stay.span.has(minute) })
     or (any reservation in records.reservations { is_held(reservation, minute) })
+}
+
+// Whether no two groups hold a minute, and no two are in the tunnel for it.
+pub spec fn is_undisputed(records: Records, minute: Int) -> Bool {
+  every a: Text {
+    every b: Text {
+      both_hold = holds(records, a, minute) and holds(records, b, minute)
+      both_occupy = occupies(records, a, minute) and occupies(records, b, minute)
+      a == b or not (both_hold or both_occupy)
+    }
+  }
+}
+
+// Whether the clash's two groups really share its minute.
+pub spec fn has_clash(records: Records, clash: Clash) -> Bool {
+  (a, b) = clash.groups
+  a != b and match clash.kind {
+    :both_hold => holds(records, a, clash.at) and holds(records, b, clash.at)
+    :both_occupy => occupies(records, a, clash.at) and occupies(records, b, clash.at)
+  }
+}
+
+// Whether these are the reservation's own time of canceling, days of notice and fee.
+pub spec fn are_terms_of(records: Records, reservation: Reservation, terms: Cancellation) -> Bool {
+  terms.reservation == reservation.id
+    and terms.group == reservation.group
+    and reservation.canceled_at == terms.at
+    and terms.notice_days == records.calendar.days_between(terms.at, reservation.span.from)
+    and terms.percent == records.tariff.fee_percent(terms.notice_days)
+}
+
+pub spec fn is_canceled(records: Records, terms: Cancellation, minute: Int) -> Bool {
+  any reservation in records.reservations {
+    is_given_up(reservation, minute) and are_terms_of(records, reservation, terms)
+  }
+}
+
+// Whether any group reserved a minute, canceled or not, or was in the tunnel for it.
+pub spec fn is_claimed(records: Records, minute: Int) -> Bool {
+  (any stay in records.occupancy { stay.span.has(minute) })
+    or (any reservation in records.reservations { reservation.span.has(minute) })
+}
+
+// Whether a group owes this charge for a minute. This is the whole rule, and the functions below it
+// say what must never happen, whatever the rule is.
+pub spec fn owes(records: Records, charge: Charge, minute: Int) -> Bool {
+  is_in = occupies(records, charge.group, minute)
+  is_holder = holds(records, charge.group, minute)
+  is_running = is_fan_on(records, minute)
+  not is_faulty(records, minute) and match charge.use {
+    :setup => is_in and is_holder and not is_running
+    :running => is_in and is_holder and is_running
+    :overrun_setup => is_in and not is_holder and not is_running
+    :overrun_running => is_in and not is_holder and is_running
+    :idle => is_holder and every stay in records.occupancy { not stay.span.has(minute) }
+    :canceled(terms) => terms.group == charge.group and owes_fee(records, terms, minute)
+  }
+}
+
+pub spec fn owes_fee(records: Records, terms: Cancellation, minute: Int) -> Bool {
+  not is_taken(records, minute)
+    and is_canceled(records, terms, minute)
+    and terms.percent > 0
+    and every other: Cancellation {
+      if is_canceled(records, other, minute) { other == terms or outranks(terms, other) }
+    }
 }
 
 // Nobody pays during a fault, or while another group is in the tunnel.
@@ -75,9 +142,23 @@ pub spec fn charges_taken_time(records: Records, charge: Charge?, minute: Int) -
   if is_taken(records, minute) and not is_faulty(records, minute) { charge is not none }
 }
 
+// Outside faults, a canceled minute that nobody took is paid for, with no less than its own fee.
+pub spec fn charges_canceled_time(records: Records, charge: Charge?, minute: Int) -> Bool {
+  every reservation in records.reservations {
+    if is_given_up(reservation, minute) and reservation.canceled_at is some(at) {
+      notice = records.calendar.days_between(at, reservation.span.from)
+      share = if charge is some(paid) { paid.use.percent() } else { 0 }
+      is_taken(records, minute)
+        or is_faulty(records, minute)
+        or share >= records.tariff.fee_percent(notice)
+    }
+  }
+}
+
 pub spec fn is_fair(records: Records, charge: Charge?, minute: Int) -> Bool {
   spares_lost_time(records, charge, minute)
     and forgives_refilled_time(records, charge, minute)
     and names_the_use(records, charge, minute)
     and charges_taken_time(records, charge, minute)
+    and charges_canceled_time(records, charge, minute)
 }

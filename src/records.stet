@@ -1,7 +1,9 @@
 // What the facility manager recorded, and the timeline that follows from it.
+part lemmas/scenes
+
 import ./calendar { Calendar }
 import ./promises
-import ./rules { Cancellation, Scene }
+import ./rules { Cancellation, Charge, Scene }
 import ./spans { Minute, Span }
 import ./tariff { Tariff }
 import ./timeline { Clash, Fact, Mark, Stretch, is_marked, shows }
@@ -33,7 +35,7 @@ pub fn Records.stretches(self) -> List<Stretch> {
 
   claim if succeeds {
     every minute: Int {
-      if promises.is_taken(self, minute) {
+      if promises.is_claimed(self, minute) {
         any stretch in result { stretch.span.has(minute) }
       }
     }
@@ -47,13 +49,17 @@ pub fn Records.stretches(self) -> List<Stretch> {
     }
   }
 
-  claim if fails Clash(clash) {
-    (a, b) = clash.groups
-    a != b and match clash.kind {
-      :both_hold => promises.holds(self, a, clash.at) and promises.holds(self, b, clash.at)
-      :both_occupy => promises.occupies(self, a, clash.at) and promises.occupies(self, b, clash.at)
+  claim if succeeds {
+    every stretch in result {
+      every minute in stretch.span.from..stretch.span.to { is_exact(self, stretch.scene, minute) }
     }
   }
+
+  claim if succeeds {
+    every minute: Int { promises.is_undisputed(self, minute) }
+  }
+
+  claim if fails Clash(clash) { promises.has_clash(self, clash) }
 
   marks = @marks()
   stretches = timeline.lay_out(marks)
@@ -65,21 +71,33 @@ pub fn Records.stretches(self) -> List<Stretch> {
     charge_is_fair(self, marks, stretch.scene, minute)
   }
 
+  prove every stretch in stretches {
+    every minute in stretch.span.from..stretch.span.to { is_exact(self, stretch.scene, minute) }
+  } by {
+    charge_is_owed(self, marks, stretch.scene, minute)
+  }
+
+  prove every stretch in stretches {
+    every minute in stretch.span.from..stretch.span.to { promises.is_undisputed(self, minute) }
+  } by {
+    scene_is_recorded(self, marks, stretch.scene, minute)
+  }
+
+  prove every minute: Int {
+    if promises.is_claimed(self, minute) {
+      any stretch in stretches { stretch.span.has(minute) }
+    }
+  }
+
   stretches
 }
 
-proof fn charge_is_fair(records: Records, marks: [Mark], scene: Scene, minute: Int) {
-  require agree(records, marks, minute)
-  require every fact: Fact { shows(scene, fact) == is_marked(marks, fact, minute) }
-  claim promises.is_fair(records, scene.charge(), minute)
-
-  prove every stay in records.occupancy {
-    if stay.span.has(minute) { shows(scene, :occupied(stay.group)) }
-  }
-
-  prove every each in records.reservations {
-    if promises.is_held(each, minute) { shows(scene, :held(each.group)) }
-  }
+// Whether the scene charges just what's owed for a minute, and knows if that's in staffed hours.
+pub spec fn is_exact(records: Records, scene: Scene, minute: Int) -> Bool {
+  opaque
+  (every charge: Charge {
+    (scene.charge() == charge) == promises.owes(records, charge, minute)
+  }) and if scene.charge() is not none { scene.is_staffed == records.calendar.is_staffed(minute) }
 }
 
 // Whether the marks say what the records do about a minute.
@@ -92,28 +110,110 @@ spec fn agree(records: Records, marks: [Mark], minute: Int) -> Bool {
     and (every group: Text {
       is_marked(marks, :occupied(group), minute) == promises.occupies(records, group, minute)
     })
-    and every cancellation: Cancellation {
-      if is_marked(marks, :canceled(cancellation), minute) {
-        any reservation in records.reservations {
-          reservation.group == cancellation.group and promises.is_given_up(reservation, minute)
-        }
-      }
+    and (every terms: Cancellation {
+      is_marked(marks, :canceled(terms), minute) == promises.is_canceled(records, terms, minute)
+    })
+    and if promises.is_claimed(records, minute) {
+      is_covered(marks, minute)
+        and is_marked(marks, :staffed, minute) == records.calendar.is_staffed(minute)
     }
+}
+
+spec fn is_covered(marks: [Mark], minute: Int) -> Bool {
+  any mark in marks { mark.span.has(minute) }
 }
 
 fn Records.marks(self) -> List<Mark> {
   claim every minute: Int { agree(self, result, minute) }
 
-  recorded = @reservations.filter_map(reservation => reservation.held())
-    + @reservations.filter_map(reservation => @given_up(reservation))
-    + @occupancy.map(stay => Mark { span: stay.span, fact: :occupied(stay.group) })
-    + @fan_runs.map(span => Mark { span, fact: :fan_on })
-    + @faults.map(span => Mark { span, fact: :fault })
-  recorded + @staffing(recorded)
+  held = @held_marks()
+  canceled = @canceled_marks()
+  stays = @occupancy.map(stay => Mark { span: stay.span, fact: :occupied(stay.group) })
+  fans = @fan_runs.map(span => Mark { span, fact: :fan_on })
+  faults = @faults.map(span => Mark { span, fact: :fault })
+  recorded = held + canceled + stays + fans + faults
+  prove every minute: Int {
+    if promises.is_claimed(self, minute) { is_covered(recorded, minute) }
+  }
+
+  prove every mark in recorded { mark.fact is not :staffed }
+  all = recorded + @staffing(recorded)
+  prove every minute: Int {
+    is_marked(all, :fault, minute) == promises.is_faulty(self, minute)
+  }
+
+  prove every minute: Int {
+    is_marked(all, :fan_on, minute) == promises.is_fan_on(self, minute)
+  }
+
+  prove every minute: Int {
+    every group: Text {
+      is_marked(all, :held(group), minute) == promises.holds(self, group, minute)
+    }
+  }
+
+  prove every minute: Int {
+    every group: Text {
+      is_marked(all, :occupied(group), minute) == promises.occupies(self, group, minute)
+    }
+  }
+
+  prove every minute: Int {
+    every terms: Cancellation {
+      is_marked(all, :canceled(terms), minute) == promises.is_canceled(self, terms, minute)
+    }
+  }
+
+  prove every minute: Int {
+    if promises.is_claimed(self, minute) {
+      is_covered(all, minute) and is_marked(all, :staffed, minute) == @calendar.is_staffed(minute)
+    }
+  }
+
+  all
+}
+
+fn Records.held_marks(self) -> List<Mark> {
+  claim every mark in result { mark.fact is :held(_) }
+  claim every minute: Int {
+    every group: Text {
+      is_marked(result, :held(group), minute) == promises.holds(self, group, minute)
+    }
+  }
+
+  claim every minute: Int {
+    every each in @reservations {
+      if promises.is_held(each, minute) { is_covered(result, minute) }
+    }
+  }
+
+  @reservations.filter_map(reservation => reservation.held())
+}
+
+fn Records.canceled_marks(self) -> List<Mark> {
+  claim every mark in result { mark.fact is :canceled(_) }
+  claim every minute: Int {
+    every terms: Cancellation {
+      is_marked(result, :canceled(terms), minute) == promises.is_canceled(self, terms, minute)
+    }
+  }
+
+  claim every minute: Int {
+    every each in @reservations {
+      if promises.is_given_up(each, minute) { is_covered(result, minute) }
+    }
+  }
+
+  @reservations.filter_map(reservation => @given_up(reservation))
 }
 
 fn Records.staffing(self, recorded: [Mark]) -> List<Mark> {
   claim every mark in result { mark.fact is :staffed }
+  claim every minute: Int {
+    if is_covered(recorded, minute) {
+      is_marked(result, :staffed, minute) == @calendar.is_staffed(minute)
+    }
+  }
 
   period = period_of(recorded) else return []
   @calendar.staffed(period).map(span => Mark { span, fact: :staffed })
@@ -130,7 +230,7 @@ fn Reservation.held(self) -> Mark? {
 
 fn Records.given_up(self, reservation: Reservation) -> Mark? {
   claim if result is some(mark) {
-    mark.fact is :canceled(each) and each.group == reservation.group
+    mark.fact is :canceled(terms) and promises.are_terms_of(self, reservation, terms)
   }
 
   claim every minute: Int {

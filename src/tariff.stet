@@ -33,6 +33,15 @@ pub fn Tariff.fee_percent(self, notice_days: Int) -> Percent {
   claim result == 0
     or any tier in @cancellation_fees { notice_days < tier.notice_under and result == tier.percent }
 
+  // Of the tiers that fit, the one for the shortest notice applies.
+  claim every tier in @cancellation_fees {
+    is_shortest = every other in @cancellation_fees {
+      other.notice_under <= notice_days or other.notice_under >= tier.notice_under
+    }
+
+    if notice_days < tier.notice_under and is_shortest { result == tier.percent }
+  }
+
   var percent: Percent = 0
   for tier in @cancellation_fees {
     if notice_days < tier.notice_under { percent = max(percent, tier.percent) }

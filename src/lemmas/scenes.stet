@@ -1,0 +1,111 @@
+// Why a scene that shows just what's marked keeps the promises about its minute.
+part of records
+
+proof fn charge_is_owed(records: Records, marks: [Mark], scene: Scene, minute: Int) {
+  require agree(records, marks, minute)
+  require every fact: Fact { shows(scene, fact) == is_marked(marks, fact, minute) }
+  claim is_exact(records, scene, minute)
+
+  scene_is_recorded(records, marks, scene, minute)
+  prove if scene.charge() is some(charge) { promises.owes(records, charge, minute) }
+  prove every charge: Charge {
+    if promises.owes(records, charge, minute) { scene.charge() == charge }
+  }
+
+  prove if scene.charge() is not none { promises.is_claimed(records, minute) }
+}
+
+proof fn scene_is_recorded(records: Records, marks: [Mark], scene: Scene, minute: Int) {
+  require agree(records, marks, minute)
+  require every fact: Fact { shows(scene, fact) == is_marked(marks, fact, minute) }
+  claim scene.has_fault == promises.is_faulty(records, minute)
+  claim scene.is_fan_on == promises.is_fan_on(records, minute)
+  claim every group: Text {
+    (scene.holder == group) == promises.holds(records, group, minute)
+  }
+
+  claim every group: Text {
+    (scene.occupant == group) == promises.occupies(records, group, minute)
+  }
+
+  claim every terms: Cancellation {
+    scene.cancellations.has(terms) == promises.is_canceled(records, terms, minute)
+  }
+
+  claim (scene.occupant is none) == every stay in records.occupancy { not stay.span.has(minute) }
+  claim promises.is_taken(records, minute)
+    == (scene.occupant is not none or scene.holder is not none)
+  claim if promises.is_claimed(records, minute) {
+    scene.is_staffed == records.calendar.is_staffed(minute)
+  }
+
+  claim promises.is_undisputed(records, minute)
+  claim every stay in records.occupancy {
+    if stay.span.has(minute) { scene.occupant == stay.group }
+  }
+
+  prove if scene.occupant is some(group) {
+    shows(scene, :occupied(group)) and promises.occupies(records, group, minute)
+  }
+
+  prove if scene.holder is some(group) {
+    shows(scene, :held(group)) and promises.holds(records, group, minute)
+  }
+
+  prove every stay in records.occupancy {
+    if stay.span.has(minute) { shows(scene, :occupied(stay.group)) }
+  }
+
+  prove every each in records.reservations {
+    if promises.is_held(each, minute) { shows(scene, :held(each.group)) }
+  }
+
+  prove every group: Text { shows(scene, :held(group)) == (scene.holder == group) }
+  prove every group: Text { shows(scene, :occupied(group)) == (scene.occupant == group) }
+  prove every terms: Cancellation {
+    shows(scene, :canceled(terms)) == scene.cancellations.has(terms)
+  }
+}
+
+// Each reservation that gave a minute up has terms.
+proof fn has_terms(records: Records, reservation: Reservation, minute: Int) {
+  require records.reservations.has(reservation), promises.is_given_up(reservation, minute)
+  claim any terms: Cancellation {
+    promises.are_terms_of(records, reservation, terms)
+      and promises.is_canceled(records, terms, minute)
+  }
+
+  if reservation.canceled_at is some(at) {
+    notice_days = records.calendar.days_between(at, reservation.span.from)
+    terms = Cancellation {
+      reservation: reservation.id,
+      group: reservation.group,
+      at,
+      notice_days,
+      percent: records.tariff.fee_percent(notice_days),
+    }
+
+    prove promises.are_terms_of(records, reservation, terms)
+      and promises.is_canceled(records, terms, minute)
+  }
+}
+
+proof fn charge_is_fair(records: Records, marks: [Mark], scene: Scene, minute: Int) {
+  require agree(records, marks, minute)
+  require every fact: Fact { shows(scene, fact) == is_marked(marks, fact, minute) }
+  claim promises.is_fair(records, scene.charge(), minute)
+
+  scene_is_recorded(records, marks, scene, minute)
+  prove every each in records.reservations {
+    if promises.is_given_up(each, minute) {
+      any terms in scene.cancellations { promises.are_terms_of(records, each, terms) }
+    }
+  } by {
+    has_terms(records, each, minute)
+  }
+
+  prove promises.spares_lost_time(records, scene.charge(), minute)
+  prove promises.forgives_refilled_time(records, scene.charge(), minute)
+  prove promises.names_the_use(records, scene.charge(), minute)
+  prove promises.charges_canceled_time(records, scene.charge(), minute)
+}
