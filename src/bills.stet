@@ -1,8 +1,12 @@
 // Adds up a timeline into one bill for each group. The library starts here, with `bills.of`.
-import ./records { Records }
-import ./rules { Charge, Reason, Use, Waiver }
-import ./tariff { Money, Rate, Tariff, is_price, price }
-import ./timeline { Stretch }
+part lemmas/minutes
+
+import ./promises { cents_owed, minutes_owed, owes_item, rate_owed }
+import ./records { Records, is_exact }
+import ./rules { Charge, Item, Reason, Use, Waiver }
+import ./spans { first_minute, last_minute }
+import ./tariff { Money, Rate, is_price, price }
+import ./timeline { Clash, Stretch }
 
 // All of a group's minutes of one use, in staffed or in unstaffed hours.
 pub type ChargedLine {
@@ -27,12 +31,43 @@ pub type Bill {
 // The group owes more than Money can hold.
 pub data TooLarge { group: Text }
 
-// What a charged line is for.
-data Item { charge: Charge, is_staffed: Bool }
-
 // Returns a bill for each group that reserved or used the tunnel, sorted by group. Fails with a
 // `timeline.Clash` or with TooLarge.
-pub fn of(records: Records) -> List<Bill> { add_up(records.stretches(), records.tariff) }
+pub fn of(records: Records) -> List<Bill> {
+  claim if succeeds {
+    every bill in result { is_backed(bill, records) }
+  }
+
+  claim if succeeds {
+    every minute: Int { promises.is_undisputed(records, minute) }
+  }
+
+  claim if fails Clash(clash) { promises.has_clash(records, clash) }
+
+  stretches = records.stretches()
+  prove every item: Item {
+    minutes_charged(stretches, item) == minutes_owed(records, item)
+  } by {
+    timeline_has_minutes_owed(records, stretches, item)
+  }
+
+  add_up(stretches, records)
+}
+
+pub spec fn ChargedLine.item(self, group: Text) -> Item {
+  Item { charge: Charge { group, use: @use }, is_staffed: @is_staffed }
+}
+
+// Whether each line has just the minutes that the records owe for it, at the tariff's rate.
+pub spec fn is_backed(bill: Bill, records: Records) -> Bool {
+  every line in bill.charged { is_owed(line, line.item(bill.group), records) }
+}
+
+pub spec fn is_owed(line: ChargedLine, item: Item, records: Records) -> Bool {
+  line.minutes == minutes_owed(records, item)
+    and line.rate.units == rate_owed(records.tariff, item)
+    and line.amount.units == cents_owed(records, item)
+}
 
 spec fn minutes_charged(stretches: [Stretch], item: Item) -> Int {
   stretches.sum(stretch => if item_of(stretch) == item { stretch.span.minutes() } else { 0 })
@@ -46,20 +81,15 @@ fn item_of(stretch: Stretch) -> Item? {
   Item { charge: try stretch.scene.charge(), is_staffed: stretch.scene.is_staffed }
 }
 
-// Whether each line has just the minutes that the timeline charges for it, at the tariff's rate.
-spec fn is_backed(bill: Bill, stretches: [Stretch], tariff: Tariff) -> Bool {
-  every line in bill.charged {
-    item = Item { charge: Charge { group: bill.group, use: line.use }, is_staffed: line.is_staffed }
-    line.minutes == minutes_charged(stretches, item)
-      and line.rate == line.use.rate(tariff.rates(line.is_staffed))
-  }
-}
-
 spec fn minutes_billed(bill: Bill) -> Int { bill.charged.sum(line => line.minutes) }
 
-fn add_up(stretches: [Stretch], tariff: Tariff) -> List<Bill> {
+fn add_up(stretches: [Stretch], records: Records) -> List<Bill> {
+  proved require every item: Item {
+    minutes_charged(stretches, item) == minutes_owed(records, item)
+  }
+
   claim if succeeds {
-    every bill in result { is_backed(bill, stretches, tariff) }
+    every bill in result { is_backed(bill, records) }
   }
 
   // Adding up neither loses a minute nor bills one twice.
@@ -71,21 +101,19 @@ fn add_up(stretches: [Stretch], tariff: Tariff) -> List<Bill> {
   tally = tally_charges(stretches)
   charges = tally.entry_list()
   for at, entry in charges {
-    invariant every name, bill in bills {
-      bill.group == name and is_backed(bill, stretches, tariff)
-    }
+    invariant every name, bill in bills { bill.group == name and is_backed(bill, records) }
 
     invariant bills.values().sum(bill => minutes_billed(bill))
       == charges[..at].sum(each => each.value)
 
     group = entry.key.charge.group
-    bills.get_or_insert(group, Bill { group }).charge(line_for(entry.key, entry.value, tariff))
+    bills.get_or_insert(group, Bill { group }).charge(line_for(entry.key, entry.value, records))
   }
 
   prove charges.map(each => each.value) == tally.values()
   prove charges.sum(each => each.value) == tally.values().sum()
   for waiver, minutes in tally_waivers(stretches) {
-    invariant every _, bill in bills { is_backed(bill, stretches, tariff) }
+    invariant every _, bill in bills { is_backed(bill, records) }
     invariant bills.values().sum(bill => minutes_billed(bill)) == minutes_payable(stretches)
 
     group = waiver.group
@@ -122,9 +150,14 @@ fn tally_waivers(stretches: [Stretch]) -> Map<Waiver, Size> {
   tally
 }
 
-fn line_for(item: Item, minutes: Size, tariff: Tariff) -> ChargedLine {
+fn line_for(item: Item, minutes: Size, records: Records) -> ChargedLine {
+  proved require minutes == minutes_owed(records, item)
+  claim if succeeds {
+    result.item(item.charge.group) == item and is_owed(result, item, records)
+  }
+
   use = item.charge.use
-  rate = use.rate(tariff.rates(item.is_staffed))
+  rate = use.rate(records.tariff.rates(item.is_staffed))
   amount = price(rate, minutes, use.percent()) else fail TooLarge { group: item.charge.group }
   ChargedLine { use, is_staffed: item.is_staffed, minutes, rate, amount }
 }

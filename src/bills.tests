@@ -2,7 +2,7 @@ import ./helpers { hours, march, office, sample_tariff }
 import ./records { Occupancy, Reservation }
 import ./rules { Cancellation }
 import ./spans { Span }
-import ./tariff { Rates }
+import ./tariff { Rates, Tariff }
 
 fn empty() -> Records { Records { calendar: office(), tariff: sample_tariff() } }
 

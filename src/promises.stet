@@ -1,7 +1,9 @@
 // What the groups and the facility are promised about each minute, in terms of the manager's own
-// records. `Records.stretches` is proved to keep these. Nothing here runs.
+// records. `Records.stretches` and `bills.of` are proved to keep these. Nothing here runs.
 import ./records { Records, Reservation }
-import ./rules { Cancellation, Charge, outranks }
+import ./rules { Cancellation, Charge, Item, outranks }
+import ./spans { first_minute, last_minute }
+import ./tariff { Tariff }
 import ./timeline { Clash }
 
 pub spec fn is_faulty(records: Records, minute: Int) -> Bool {
@@ -102,6 +104,48 @@ pub spec fn owes_fee(records: Records, terms: Cancellation, minute: Int) -> Bool
     }
 }
 
+pub spec fn owes_item(records: Records, item: Item, minute: Int) -> Bool {
+  opaque
+  owes(records, item.charge, minute) and records.calendar.is_staffed(minute) == item.is_staffed
+}
+
+pub spec fn minutes_owed(records: Records, item: Item) -> Int {
+  opaque
+
+  claim result >= 0
+
+  range_list(first_minute, last_minute).count(minute => owes_item(records, item, minute))
+}
+
+// The item's price for an hour, in cents.
+pub spec fn rate_owed(tariff: Tariff, item: Item) -> Int {
+  claim result >= 0
+
+  rates = if item.is_staffed { tariff.staffed } else { tariff.unstaffed }
+  match item.charge.use {
+    :setup => rates.setup.units
+    :running => rates.running.units
+    :overrun_setup => rates.setup.units
+    :overrun_running => rates.running.units
+    :idle => rates.idle.units
+    :canceled(_) => rates.idle.units
+  }
+}
+
+pub spec fn percent_owed(charge: Charge) -> Int {
+  if charge.use is :canceled(terms) { terms.percent } else { 100 }
+}
+
+// Half a cent rounds up.
+pub spec fn cents_owed(records: Records, item: Item) -> Int {
+  opaque
+
+  claim result >= 0
+
+  exact = rate_owed(records.tariff, item) * minutes_owed(records, item) * percent_owed(item.charge)
+  (exact + 3000) / 6000
+}
+
 // Nobody pays during a fault, or while another group is in the tunnel.
 pub spec fn spares_lost_time(records: Records, charge: Charge?, minute: Int) -> Bool {
   if charge is some(paid) {
@@ -147,7 +191,7 @@ pub spec fn charges_canceled_time(records: Records, charge: Charge?, minute: Int
   every reservation in records.reservations {
     if is_given_up(reservation, minute) and reservation.canceled_at is some(at) {
       notice = records.calendar.days_between(at, reservation.span.from)
-      share = if charge is some(paid) { paid.use.percent() } else { 0 }
+      share = if charge is some(paid) { percent_owed(paid) } else { 0 }
       is_taken(records, minute)
         or is_faulty(records, minute)
         or share >= records.tariff.fee_percent(notice)

@@ -39,6 +39,9 @@ pub type Reason = fault | displaced | canceled_in_time(Cancellation) | filled_ag
 pub data Charge { group: Text, use: Use }
 pub data Waiver { group: Text, reason: Reason }
 
+// What a charged line of a bill is for.
+pub data Item { charge: Charge, is_staffed: Bool }
+
 pub fn Use.rate(self, rates: Rates) -> Rate {
   claim if self is :canceled(_) { result == rates.idle }
 

@@ -2,7 +2,10 @@
 
 // Minutes since 1970 in UTC, in the years 1 to 9998. That leaves a year at each end of what a date
 // can hold, so the local days around any minute have dates.
-pub type Minute = Int where -1_035_593_280 <= it <= 4_222_846_080
+pub type Minute = Int where first_minute <= it <= last_minute
+
+pub const first_minute = -1_035_593_280
+pub const last_minute = 4_222_846_080
 
 // The minutes from `from` up to, but not including, `to`.
 pub data Span { from: Minute, to: Minute } where from < to

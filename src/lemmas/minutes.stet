@@ -1,0 +1,75 @@
+// Why adding up the timeline's stretches gives the same as counting the minutes that are owed.
+part of bills
+
+// Whether the stretches are in order, end by `end`, and have just what's owed before then.
+spec fn lists_owed(records: Records, stretches: [Stretch], item: Item, end: Int) -> Bool {
+  (every i in 0..stretches.size {
+    every j in i + 1..stretches.size { stretches[i].span.to <= stretches[j].span.from }
+  })
+    and (every stretch in stretches { stretch.span.to <= end })
+    and (every stretch in stretches {
+      every minute in stretch.span.from..stretch.span.to {
+        (item_of(stretch) == item) == owes_item(records, item, minute)
+      }
+    })
+    and every minute in first_minute..end {
+      if owes_item(records, item, minute) {
+        any stretch in stretches { stretch.span.has(minute) }
+      }
+    }
+}
+
+spec fn owed_between(records: Records, item: Item, from: Int, to: Int) -> Int {
+  range_list(from, to).count(minute => owes_item(records, item, minute))
+}
+
+proof fn owed_splits(records: Records, item: Item, from: Int, middle: Int, to: Int) {
+  require from <= middle <= to
+  claim owed_between(records, item, from, to)
+    == owed_between(records, item, from, middle) + owed_between(records, item, middle, to)
+
+  prove range_list(from, to) == range_list(from, middle) + range_list(middle, to)
+}
+
+proof fn owed_throughout(records: Records, item: Item, from: Int, to: Int, is_owed: Bool) {
+  require from <= to, every minute in from..to { owes_item(records, item, minute) == is_owed }
+  claim owed_between(records, item, from, to) == if is_owed { to - from } else { 0 }
+}
+
+proof fn stretches_count_minutes(records: Records, stretches: [Stretch], item: Item, end: Int) {
+  require end >= first_minute, lists_owed(records, stretches, item, end)
+  decreases stretches.size
+  claim minutes_charged(stretches, item) == owed_between(records, item, first_minute, end)
+
+  if stretches.last() is some(last) {
+    earlier = stretches[..stretches.size - 1]
+    prove every stretch in earlier { stretch.span.to <= last.span.from }
+    prove every stretch in stretches { stretch.span.to <= last.span.to }
+    stretches_count_minutes(records, earlier, item, last.span.from)
+    owed_throughout(records, item, last.span.from, last.span.to, item_of(last) == item)
+    owed_throughout(records, item, last.span.to, end, false)
+    owed_splits(records, item, first_minute, last.span.from, last.span.to)
+    owed_splits(records, item, first_minute, last.span.to, end)
+  } else {
+    owed_throughout(records, item, first_minute, end, false)
+  }
+}
+
+proof fn timeline_has_minutes_owed(records: Records, stretches: [Stretch], item: Item) {
+  require records.stretches() returns found and identical(found, stretches)
+  claim minutes_charged(stretches, item) == minutes_owed(records, item)
+
+  prove every stretch in stretches {
+    every minute in stretch.span.from..stretch.span.to {
+      (item_of(stretch) == item) == owes_item(records, item, minute)
+    }
+  } by {
+    prove is_exact(records, stretch.scene, minute)
+  }
+
+  prove every minute in first_minute..last_minute {
+    if owes_item(records, item, minute) { promises.is_claimed(records, minute) }
+  }
+
+  stretches_count_minutes(records, stretches, item, last_minute)
+}
