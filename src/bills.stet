@@ -34,6 +34,15 @@ pub data TooLarge { group: Text }
 // Returns a bill for each group that reserved or used the tunnel, sorted by group. Fails with a
 // `timeline.Clash` or with TooLarge.
 pub fn of(records: Records) -> List<Bill> {
+  claim if succeeds { is_by_group(result) }
+
+  // All that's owed has a line, nothing has two, and nothing else has one.
+  claim if succeeds {
+    every item: Item {
+      lines_for(result, item) == if minutes_owed(records, item) > 0 { 1 } else { 0 }
+    }
+  }
+
   claim if succeeds {
     every bill in result { is_backed(bill, records) }
   }
@@ -56,6 +65,20 @@ pub fn of(records: Records) -> List<Bill> {
 
 pub spec fn ChargedLine.item(self, group: Text) -> Item {
   Item { charge: Charge { group, use: @use }, is_staffed: @is_staffed }
+}
+
+// Whether the bills are sorted, with no group twice.
+pub spec fn is_by_group(bills: [Bill]) -> Bool {
+  every i in 0..bills.size {
+    every j in i + 1..bills.size { bills[i].group < bills[j].group }
+  }
+}
+
+// The number of lines for an item, in all of the bills.
+pub spec fn lines_for(bills: [Bill], item: Item) -> Int { bills.sum(bill => bill.lines_for(item)) }
+
+pub spec fn Bill.lines_for(self, item: Item) -> Int {
+  @charged.count(line => line.item(@group) == item)
 }
 
 // Whether each line has just the minutes that the records owe for it, at the tariff's rate.
@@ -92,6 +115,13 @@ fn add_up(stretches: [Stretch], records: Records) -> List<Bill> {
     every bill in result { is_backed(bill, records) }
   }
 
+  claim if succeeds { is_by_group(result) }
+  claim if succeeds {
+    every item: Item {
+      lines_for(result, item) == if minutes_owed(records, item) > 0 { 1 } else { 0 }
+    }
+  }
+
   // Adding up neither loses a minute nor bills one twice.
   claim if succeeds {
     result.sum(bill => minutes_billed(bill)) == minutes_payable(stretches)
@@ -106,14 +136,26 @@ fn add_up(stretches: [Stretch], records: Records) -> List<Bill> {
     invariant bills.values().sum(bill => minutes_billed(bill))
       == charges[..at].sum(each => each.value)
 
+    invariant every item: Item {
+      lines_for(bills.values(), item) == charges[..at].count(each => each.key == item)
+    }
+
     group = entry.key.charge.group
     bills.get_or_insert(group, Bill { group }).charge(line_for(entry.key, entry.value, records))
   }
 
   prove charges.map(each => each.value) == tally.values()
   prove charges.sum(each => each.value) == tally.values().sum()
+  prove every item: Item {
+    charges.count(each => each.key == item) == if tally.has(item) { 1 } else { 0 }
+  }
+
   for waiver, minutes in tally_waivers(stretches) {
-    invariant every _, bill in bills { is_backed(bill, records) }
+    invariant every name, bill in bills { bill.group == name and is_backed(bill, records) }
+    invariant every item: Item {
+      lines_for(bills.values(), item) == if minutes_owed(records, item) > 0 { 1 } else { 0 }
+    }
+
     invariant bills.values().sum(bill => minutes_billed(bill)) == minutes_payable(stretches)
 
     group = waiver.group
@@ -121,7 +163,20 @@ fn add_up(stretches: [Stretch], records: Records) -> List<Bill> {
     bills.get_or_insert(group, Bill { group }).waived.push(line)
   }
 
-  bills.values().map(bill => bill.in_order()).sorted_by(bill => bill.group[..])
+  sorted(bills.values())
+}
+
+fn sorted(bills: [Bill]) -> List<Bill> {
+  claim every item: Item { lines_for(result, item) == lines_for(bills, item) }
+  claim result.sum(bill => minutes_billed(bill)) == bills.sum(bill => minutes_billed(bill))
+
+  tidy = bills.map(bill => bill.in_order())
+  prove every item: Item { lines_for(tidy, item) == lines_for(bills, item) } by {
+    prove tidy.map(bill => bill.lines_for(item)) == bills.map(bill => bill.lines_for(item))
+  }
+
+  prove tidy.map(bill => minutes_billed(bill)) == bills.map(bill => minutes_billed(bill))
+  tidy.sorted_by(bill => bill.group[..])
 }
 
 fn tally_charges(stretches: [Stretch]) -> Map<Item, Size> {
@@ -129,6 +184,7 @@ fn tally_charges(stretches: [Stretch]) -> Map<Item, Size> {
     (result.get(item) else 0) == minutes_charged(stretches, item)
   }
 
+  claim every _, minutes in result { minutes > 0 }
   claim result.values().sum() == minutes_payable(stretches)
 
   var tally = Map<Item, Size>()
@@ -170,6 +226,7 @@ fn Bill.charge(edit self, line: ChargedLine) {
 fn Bill.in_order(self) -> Bill {
   claim result.group == @group and minutes_billed(result) == minutes_billed(self)
   claim every line in result.charged { @charged.has(line) }
+  claim every item: Item { result.lines_for(item) == @lines_for(item) }
 
   Bill {
     ..self,
