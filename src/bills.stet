@@ -1,7 +1,7 @@
 // Adds up a timeline into one bill for each group. The library starts here, with `bills.of`.
 part lemmas/minutes
 
-import ./promises { cents_owed, minutes_owed, owes_item, rate_owed }
+import ./promises { cents_owed, cents_owed_by, minutes_owed, owes_item, owes_too_much, rate_owed }
 import ./records { Records, is_exact }
 import ./rules { Charge, Item, Reason, Use, Waiver }
 import ./spans { first_minute, last_minute }
@@ -52,6 +52,7 @@ pub fn of(records: Records) -> List<Bill> {
   }
 
   claim if fails Clash(clash) { promises.has_clash(records, clash) }
+  claim if fails TooLarge(bill) { owes_too_much(records, bill.group) }
 
   stretches = records.stretches()
   prove every item: Item {
@@ -127,29 +128,9 @@ fn add_up(stretches: [Stretch], records: Records) -> List<Bill> {
     result.sum(bill => minutes_billed(bill)) == minutes_payable(stretches)
   }
 
-  var bills = Map<Text, Bill>()
-  tally = tally_charges(stretches)
-  charges = tally.entry_list()
-  for at, entry in charges {
-    invariant every name, bill in bills { bill.group == name and is_backed(bill, records) }
+  claim if fails TooLarge(bill) { owes_too_much(records, bill.group) }
 
-    invariant bills.values().sum(bill => minutes_billed(bill))
-      == charges[..at].sum(each => each.value)
-
-    invariant every item: Item {
-      lines_for(bills.values(), item) == charges[..at].count(each => each.key == item)
-    }
-
-    group = entry.key.charge.group
-    bills.get_or_insert(group, Bill { group }).charge(line_for(entry.key, entry.value, records))
-  }
-
-  prove charges.map(each => each.value) == tally.values()
-  prove charges.sum(each => each.value) == tally.values().sum()
-  prove every item: Item {
-    charges.count(each => each.key == item) == if tally.has(item) { 1 } else { 0 }
-  }
-
+  var bills = charge_groups(tally_charges(stretches), records)
   for waiver, minutes in tally_waivers(stretches) {
     invariant every name, bill in bills { bill.group == name and is_backed(bill, records) }
     invariant every item: Item {
@@ -164,6 +145,99 @@ fn add_up(stretches: [Stretch], records: Records) -> List<Bill> {
   }
 
   sorted(bills.values())
+}
+
+// Returns the bills with just their charged lines, by group.
+fn charge_groups(tally: Map<Item, Size>, records: Records) -> Map<Text, Bill> {
+  proved require every item, minutes in tally { minutes == minutes_owed(records, item) }
+  claim if succeeds {
+    every name, bill in result { bill.group == name and is_backed(bill, records) }
+  }
+
+  claim if succeeds {
+    every item: Item {
+      lines_for(result.values(), item) == if tally.has(item) { 1 } else { 0 }
+    }
+  }
+
+  claim if succeeds {
+    result.values().sum(bill => minutes_billed(bill)) == tally.values().sum()
+  }
+
+  claim if fails TooLarge(bill) { owes_too_much(records, bill.group) }
+
+  var bills = Map<Text, Bill>()
+  charges = tally.entry_list()
+  spec items = tally.keys()
+  for at, entry in charges {
+    invariant every name, bill in bills { bill.group == name and is_backed(bill, records) }
+    invariant every item: Item {
+      lines_for(bills.values(), item) == charges[..at].count(each => each.key == item)
+    }
+
+    invariant bills.values().sum(bill => minutes_billed(bill))
+      == charges[..at].sum(each => each.value)
+    invariant every name: Text {
+      total_of(bills, name) == cents_owed_by(records, name, items[..at])
+    }
+
+    group = entry.key.charge.group
+    proof one_more_item(records, items, at)
+    prove items[at] == entry.key
+    prove total_of(bills, group) >= 0
+    prove if total_of(bills, group) + cents_owed(records, entry.key) > Int.max_value() {
+      owes_too_much(records, group)
+    }
+
+    add_line(edit bills, entry.key, entry.value, records)
+  }
+
+  prove charges.map(each => each.value) == tally.values()
+  prove charges.sum(each => each.value) == tally.values().sum()
+  prove every item: Item {
+    charges.count(each => each.key == item) == if tally.has(item) { 1 } else { 0 }
+  }
+
+  bills
+}
+
+spec fn total_of(bills: Map<Text, Bill>, group: Text) -> Int {
+  if bills.get(group) is some(bill) { bill.total.units } else { 0 }
+}
+
+fn add_line(edit bills: Map<Text, Bill>, item: Item, minutes: Size, records: Records) {
+  spec group = item.charge.group
+  proved require minutes == minutes_owed(records, item), total_of(bills, group) >= 0
+  proved require every name, bill in bills { bill.group == name and is_backed(bill, records) }
+  claim if succeeds {
+    every name, bill in bills { bill.group == name and is_backed(bill, records) }
+  }
+
+  claim if succeeds {
+    every other: Item {
+      lines_for(bills.values(), other)
+        == lines_for((old bills).values(), other) + Int(other == item)
+    }
+  }
+
+  claim if succeeds {
+    bills.values().sum(bill => minutes_billed(bill))
+      == (old bills).values().sum(bill => minutes_billed(bill)) + minutes
+  }
+
+  claim if succeeds {
+    every name: Text {
+      total_of(bills, name)
+        == total_of(old bills, name) + if name == group { cents_owed(records, item) } else { 0 }
+    }
+  }
+
+  claim if fails TooLarge(bill) {
+    bill.group == group and total_of(old bills, group) + cents_owed(records, item) > Int.max_value()
+  }
+
+  line = line_for(item, minutes, records)
+  bills.get_or_insert(item.charge.group, Bill { group: item.charge.group }).charge(line)
 }
 
 fn sorted(bills: [Bill]) -> List<Bill> {

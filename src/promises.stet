@@ -146,6 +146,20 @@ pub spec fn cents_owed(records: Records, item: Item) -> Int {
   (exact + 3000) / 6000
 }
 
+pub spec fn cents_owed_by(records: Records, group: Text, items: [Item]) -> Int {
+  items.sum(item => if item.charge.group == group { cents_owed(records, item) } else { 0 })
+}
+
+// Whether some of what a group owes, counted once each, is already more than Money can hold.
+pub spec fn owes_too_much(records: Records, group: Text) -> Bool {
+  opaque
+  any items: List<Item> {
+    cents_owed_by(records, group, items) > Int.max_value() and every i in 0..items.size {
+      every j in 0..i { items[i] != items[j] }
+    }
+  }
+}
+
 // Nobody pays during a fault, or while another group is in the tunnel.
 pub spec fn spares_lost_time(records: Records, charge: Charge?, minute: Int) -> Bool {
   if charge is some(paid) {

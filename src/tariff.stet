@@ -65,6 +65,9 @@ pub spec fn is_price(amount: Money, rate: Rate, minutes: Int, percent: Int) -> B
 pub fn price(rate: Rate, minutes: Size, percent: Percent) -> Money? {
   claim if result is some(amount) { amount >= 0 and is_price(amount, rate, minutes, percent) }
   claim if rate.units * minutes <= Int.max_value() { result is not none }
+  claim if result is none {
+    (rate.units * minutes * percent + 3000) / 6000 > Int.max_value()
+  }
 
   Money.units(try rate.units.mul_div(minutes * percent, 60 * 100, :half_up))
 }

@@ -73,3 +73,32 @@ proof fn timeline_has_minutes_owed(records: Records, stretches: [Stretch], item:
 
   stretches_count_minutes(records, stretches, item, last_minute)
 }
+
+proof fn one_more_item(records: Records, items: List<Item>, at: Int) {
+  require 0 <= at < items.size,
+    every i in 0..items.size {
+      every j in 0..i { items[i] != items[j] }
+    }
+
+  spec group = items[at].charge.group
+  claim cents_owed_by(records, group, items[..at]) >= 0
+  claim every name: Text {
+    cents_owed_by(records, name, items[..at + 1])
+      == cents_owed_by(records, name, items[..at])
+        + if name == group { cents_owed(records, items[at]) } else { 0 }
+  }
+
+  claim if cents_owed_by(records, group, items[..at + 1]) > Int.max_value() {
+    owes_too_much(records, group)
+  }
+
+  too_much_so_far(records, group, items[..at + 1])
+}
+
+proof fn too_much_so_far(records: Records, group: Text, items: List<Item>) {
+  require every i in 0..items.size {
+    every j in 0..i { items[i] != items[j] }
+  }
+
+  claim if cents_owed_by(records, group, items) > Int.max_value() { owes_too_much(records, group) }
+}
