@@ -17,6 +17,9 @@ SPEC.md is a short brief. These are the answers that the program uses until the 
    pays, and then the one whose reservation id sorts last.
 6. **What if the records put two groups in the tunnel at once, or give both the same minute?** They
    are refused, with the groups and the time, since any bill would be a guess.
+7. **May rounding make a cancellation cost a cent more?** Yes. Rule 6 is about each minute's price,
+   and rule 7 rounds each line. Two idle minutes at 100.00 an hour cost 3.33, but if the second is
+   canceled at a 100% fee, they're two lines of 1.67.
 
 ## Rules that must always hold
 1. No minute is charged twice, to one group or to two.
@@ -25,7 +28,8 @@ SPEC.md is a short brief. These are the answers that the program uses until the 
 4. Nobody pays for time lost to another group's overrun.
 5. Outside faults, a group pays for every minute that it's in the tunnel, and for every minute that
    it holds and leaves empty.
-6. More notice never means a higher fee, and a canceled minute never costs more than a no-show.
+6. More notice never means a higher fee, and a canceled minute never costs more than a no-show. So
+   canceling earlier never makes a minute dearer for the group that cancels.
 7. A bill adds up: each line is its minutes at its rate, to the nearest cent, and the total is the
    sum of the lines.
 

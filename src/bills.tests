@@ -81,6 +81,18 @@ test "a line is rounded once, however many stretches it has" {
   expect of(Records { ..empty(), occupancy: stays })[0].total == 10.00
 }
 
+test "a cancellation that splits a line can add a cent by rounding" {
+  kept = Reservation { id: "R1", group: "a", span: Span { from: march(1, 9), to: march(1, 9) + 2 } }
+  no_show = Records { ..empty(), reservations: [kept] }
+  canceled = Records {
+    ..no_show,
+    reservations: [Reservation { ..kept, canceled_at: march(1, 9) + 1 }],
+  }
+
+  expect of(no_show)[0].total == 3.33
+  expect of(canceled)[0].total == 3.34
+}
+
 test "a line or a total that's too large is refused" {
   most: Rate = Money.units(Int.max_value())
   rates = Rates { setup: most, running: most, idle: most }

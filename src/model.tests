@@ -255,3 +255,19 @@ test "the order of the records doesn't matter" (seed: u64) {
 
   expect bills.of(backward) == bills.of(records)
 }
+
+// In 6,000ths of a cent.
+fn cost_before_rounding(world: World, group: Str) -> Int {
+  bill = bills.of(world.records()).first_where(each => each.group == group) else return 0
+  bill.charged.sum(line => line.rate.units * line.minutes * line.use.percent())
+}
+
+test "canceling earlier never adds to a bill, before rounding" (seed: u64, minutes: u16) {
+  world = draw_world(seed)
+  for i, booking in world.bookings {
+    var earlier = copy world
+    earlier.bookings[i].canceled_at = (booking.canceled_at else booking.to) - Int(minutes)
+    expect cost_before_rounding(earlier, booking.group)
+      <= cost_before_rounding(world, booking.group)
+  }
+}

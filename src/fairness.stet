@@ -1,0 +1,152 @@
+// Harms that can't follow from `promises.owes`, which is the rule that the bills are proved to
+// keep. Nothing here runs.
+import ./calendar
+import ./promises {
+  are_terms_of, is_canceled, is_given_up, is_held, is_taken, occupies, owes, owes_fee,
+}
+import ./records { Records, Reservation }
+import ./rules { Cancellation, Charge, Item, outranks }
+import ./tariff
+import ./spans
+
+pub proof fn no_minute_is_owed_twice(records: Records, a: Charge, b: Charge, minute: Int) {
+  require promises.is_undisputed(records, minute),
+    owes(records, a, minute),
+    owes(records, b, minute)
+  claim a == b
+}
+
+// If a group cancels a reservation earlier, or cancels one that it kept, then each minute that it
+// pays for is one that it would have paid at least as much for anyway.
+pub proof fn canceling_earlier_never_costs_more(
+  later: Records,
+  earlier: Records,
+  index: Int,
+  charge: Charge,
+  minute: Int,
+) {
+  require cancels_earlier(earlier, later, index)
+  require charge.group == later.reservations[index].group, owes(earlier, charge, minute)
+  claim owes_at_least(later, charge, minute)
+
+  same_but_for_one(later, earlier, index, minute)
+  group = charge.group
+  match charge.use {
+    :setup | :running | :idle => is_no_cheaper(later, charge, charge, minute)
+    :overrun_setup => {
+      use: rules.Use = if promises.holds(later, group, minute) { :setup } else { :overrun_setup }
+      is_no_cheaper(later, Charge { group, use }, charge, minute)
+    }
+    :overrun_running => {
+      use: rules.Use = if promises.holds(later, group, minute) {
+        :running
+      } else {
+        :overrun_running
+      }
+
+      is_no_cheaper(later, Charge { group, use }, charge, minute)
+    }
+    :canceled(terms) => if is_held(later.reservations[index], minute) {
+      is_no_cheaper(later, Charge { group, use: :idle }, charge, minute)
+    } else {
+      fee_is_no_higher(later, earlier, index, terms, minute)
+    }
+  }
+}
+
+// Whether the records are the same, but that one reservation is canceled earlier in the first.
+pub spec fn cancels_earlier(earlier: Records, later: Records, index: Int) -> Bool {
+  was = later.reservations.get(index) else return false
+  at = earlier.reservations.get(index)?.canceled_at else return false
+  (if was.canceled_at is some(then) { at < then })
+    and earlier.reservations
+      == later.reservations.with_item_at(index, Reservation { ..was, canceled_at: at })
+    and identical(earlier, Records { ..later, reservations: earlier.reservations })
+}
+
+// Whether the charge's group owes something for the minute that costs at least as much.
+pub spec fn owes_at_least(records: Records, charge: Charge, minute: Int) -> Bool {
+  opaque
+  any other: Charge {
+    other.group == charge.group
+      and owes(records, other, minute)
+      and cost(records, other, minute) >= cost(records, charge, minute)
+  }
+}
+
+// What a charge costs in a minute, in 6,000ths of a cent.
+pub spec fn cost(records: Records, charge: Charge, minute: Int) -> Int {
+  item = Item { charge, is_staffed: records.calendar.is_staffed(minute) }
+  promises.rate_owed(records.tariff, item) * promises.percent_owed(charge)
+}
+
+proof fn is_no_cheaper(records: Records, other: Charge, charge: Charge, minute: Int) {
+  require other.group == charge.group, owes(records, other, minute)
+  require cost(records, other, minute) >= cost(records, charge, minute)
+  claim owes_at_least(records, charge, minute)
+}
+
+proof fn same_but_for_one(later: Records, earlier: Records, index: Int, minute: Int) {
+  require cancels_earlier(earlier, later, index)
+
+  spec was = later.reservations[index]
+  claim every group: Text {
+    if promises.holds(earlier, group, minute) { promises.holds(later, group, minute) }
+  }
+
+  claim if is_held(was, minute) { promises.holds(later, was.group, minute) }
+  claim if is_taken(later, minute) and not is_held(was, minute) { is_taken(earlier, minute) }
+
+  prove every i, each in later.reservations { i == index or earlier.reservations[i] == each }
+  prove every i, each in earlier.reservations { i == index or later.reservations[i] == each }
+}
+
+proof fn fee_is_no_higher(
+  later: Records,
+  earlier: Records,
+  index: Int,
+  terms: Cancellation,
+  minute: Int,
+) {
+  require cancels_earlier(earlier, later, index), not is_held(later.reservations[index], minute)
+
+  spec charge = Charge { group: terms.group, use: :canceled(terms) }
+
+  require terms.group == later.reservations[index].group, owes(earlier, charge, minute)
+
+  claim owes_at_least(later, charge, minute)
+
+  same_but_for_one(later, earlier, index, minute)
+  (was, now) = (later.reservations[index], earlier.reservations[index])
+  prove every i, each in later.reservations { i == index or earlier.reservations[i] == each }
+  prove every i, each in earlier.reservations { i == index or later.reservations[i] == each }
+  if is_given_up(was, minute) and was.canceled_at is some(then) and now.canceled_at is some(at) {
+    (old_terms, new_terms) = (terms_of(later, was, then), terms_of(later, now, at))
+    calendar.canceling_earlier_gives_no_less_notice(later.calendar, at, then, was.span.from)
+    tariff.more_notice_never_costs_more(later.tariff, old_terms.notice_days, new_terms.notice_days)
+    prove outranks(old_terms, new_terms)
+    prove is_canceled(later, old_terms, minute)
+    prove every other: Cancellation {
+      if is_canceled(later, other, minute) {
+        other == old_terms or is_canceled(earlier, other, minute)
+      }
+    }
+
+    prove terms == new_terms or is_canceled(later, terms, minute)
+    dearest = if outranks(terms, old_terms) { terms } else { old_terms }
+    prove owes_fee(later, dearest, minute)
+    is_no_cheaper(later, Charge { group: terms.group, use: :canceled(dearest) }, charge, minute)
+  } else {
+    prove every other: Cancellation {
+      is_canceled(later, other, minute) == is_canceled(earlier, other, minute)
+    }
+
+    is_no_cheaper(later, charge, charge, minute)
+  }
+}
+
+spec fn terms_of(records: Records, reservation: Reservation, at: spans.Minute) -> Cancellation {
+  notice_days = records.calendar.days_between(at, reservation.span.from)
+  percent = records.tariff.fee_percent(notice_days)
+  Cancellation { reservation: reservation.id, group: reservation.group, at, notice_days, percent }
+}
