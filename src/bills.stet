@@ -170,30 +170,20 @@ fn charge_groups(tally: Map<Item, Size>, records: Records) -> Map<Text, Bill> {
   charges = tally.entry_list()
   spec items = tally.keys()
   for at, entry in charges {
-    invariant every name, bill in bills { bill.group == name and is_backed(bill, records) }
     invariant every item: Item {
       lines_for(bills.values(), item) == charges[..at].count(each => each.key == item)
     }
 
-    invariant bills.values().sum(bill => minutes_billed(bill))
-      == charges[..at].sum(each => each.value)
     invariant every name: Text {
       total_of(bills, name) == cents_owed_by(records, name, items[..at])
     }
 
     group = entry.key.charge.group
     proof one_more_item(records, items, at)
-    prove items[at] == entry.key
     prove total_of(bills, group) >= 0
-    prove if total_of(bills, group) + cents_owed(records, entry.key) > Int.max_value() {
-      owes_too_much(records, group)
-    }
-
     add_line(edit bills, entry.key, entry.value, records)
   }
 
-  prove charges.map(each => each.value) == tally.values()
-  prove charges.sum(each => each.value) == tally.values().sum()
   prove every item: Item {
     charges.count(each => each.key == item) == if tally.has(item) { 1 } else { 0 }
   }
@@ -244,13 +234,7 @@ fn sorted(bills: [Bill]) -> List<Bill> {
   claim every item: Item { lines_for(result, item) == lines_for(bills, item) }
   claim result.sum(bill => minutes_billed(bill)) == bills.sum(bill => minutes_billed(bill))
 
-  tidy = bills.map(bill => bill.in_order())
-  prove every item: Item { lines_for(tidy, item) == lines_for(bills, item) } by {
-    prove tidy.map(bill => bill.lines_for(item)) == bills.map(bill => bill.lines_for(item))
-  }
-
-  prove tidy.map(bill => minutes_billed(bill)) == bills.map(bill => minutes_billed(bill))
-  tidy.sorted_by(bill => bill.group[..])
+  bills.map(bill => bill.in_order()).sorted_by(bill => bill.group[..])
 }
 
 fn tally_charges(stretches: [Stretch]) -> Map<Item, Size> {

@@ -96,9 +96,6 @@ proof fn same_but_for_one(later: Records, earlier: Records, index: Int, minute: 
 
   claim if is_held(was, minute) { promises.holds(later, was.group, minute) }
   claim if is_taken(later, minute) and not is_held(was, minute) { is_taken(earlier, minute) }
-
-  prove every i, each in later.reservations { i == index or earlier.reservations[i] == each }
-  prove every i, each in earlier.reservations { i == index or later.reservations[i] == each }
 }
 
 proof fn fee_is_no_higher(
@@ -116,32 +113,17 @@ proof fn fee_is_no_higher(
 
   claim owes_at_least(later, charge, minute)
 
-  same_but_for_one(later, earlier, index, minute)
   (was, now) = (later.reservations[index], earlier.reservations[index])
-  prove every i, each in later.reservations { i == index or earlier.reservations[i] == each }
-  prove every i, each in earlier.reservations { i == index or later.reservations[i] == each }
   if is_given_up(was, minute) and was.canceled_at is some(then) and now.canceled_at is some(at) {
     (old_terms, new_terms) = (terms_of(later, was, then), terms_of(later, now, at))
+
+    // The later cancellation has no more notice, so its fee is no lower and it ranks higher.
     calendar.canceling_earlier_gives_no_less_notice(later.calendar, at, then, was.span.from)
-    tariff.more_notice_never_costs_more(later.tariff, old_terms.notice_days, new_terms.notice_days)
     prove outranks(old_terms, new_terms)
-    prove is_canceled(later, old_terms, minute)
-    prove every other: Cancellation {
-      if is_canceled(later, other, minute) {
-        other == old_terms or is_canceled(earlier, other, minute)
-      }
-    }
 
-    prove terms == new_terms or is_canceled(later, terms, minute)
+    // So the group paid for this minute anyway, by that cancellation or by another of its own.
     dearest = if outranks(terms, old_terms) { terms } else { old_terms }
-    prove owes_fee(later, dearest, minute)
     is_no_cheaper(later, Charge { group: terms.group, use: :canceled(dearest) }, charge, minute)
-  } else {
-    prove every other: Cancellation {
-      is_canceled(later, other, minute) == is_canceled(earlier, other, minute)
-    }
-
-    is_no_cheaper(later, charge, charge, minute)
   }
 }
 

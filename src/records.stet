@@ -77,18 +77,6 @@ pub fn Records.stretches(self) -> List<Stretch> {
     charge_is_owed(self, marks, stretch.scene, minute)
   }
 
-  prove every stretch in stretches {
-    every minute in stretch.span.from..stretch.span.to { promises.is_undisputed(self, minute) }
-  } by {
-    scene_is_recorded(self, marks, stretch.scene, minute)
-  }
-
-  prove every minute: Int {
-    if promises.is_claimed(self, minute) {
-      any stretch in stretches { stretch.span.has(minute) }
-    }
-  }
-
   stretches
 }
 

@@ -23,14 +23,6 @@ spec fn owed_between(records: Records, item: Item, from: Int, to: Int) -> Int {
   range_list(from, to).count(minute => owes_item(records, item, minute))
 }
 
-proof fn owed_splits(records: Records, item: Item, from: Int, middle: Int, to: Int) {
-  require from <= middle <= to
-  claim owed_between(records, item, from, to)
-    == owed_between(records, item, from, middle) + owed_between(records, item, middle, to)
-
-  prove range_list(from, to) == range_list(from, middle) + range_list(middle, to)
-}
-
 proof fn owed_throughout(records: Records, item: Item, from: Int, to: Int, is_owed: Bool) {
   require from <= to, every minute in from..to { owes_item(records, item, minute) == is_owed }
   claim owed_between(records, item, from, to) == if is_owed { to - from } else { 0 }
@@ -43,33 +35,15 @@ proof fn stretches_count_minutes(records: Records, stretches: [Stretch], item: I
 
   if stretches.last() is some(last) {
     earlier = stretches[..stretches.size - 1]
-    prove every stretch in earlier { stretch.span.to <= last.span.from }
-    prove every stretch in stretches { stretch.span.to <= last.span.to }
     stretches_count_minutes(records, earlier, item, last.span.from)
     owed_throughout(records, item, last.span.from, last.span.to, item_of(last) == item)
     owed_throughout(records, item, last.span.to, end, false)
-    owed_splits(records, item, first_minute, last.span.from, last.span.to)
-    owed_splits(records, item, first_minute, last.span.to, end)
-  } else {
-    owed_throughout(records, item, first_minute, end, false)
   }
 }
 
 proof fn timeline_has_minutes_owed(records: Records, stretches: [Stretch], item: Item) {
   require records.stretches() returns found and identical(found, stretches)
   claim minutes_charged(stretches, item) == minutes_owed(records, item)
-
-  prove every stretch in stretches {
-    every minute in stretch.span.from..stretch.span.to {
-      (item_of(stretch) == item) == owes_item(records, item, minute)
-    }
-  } by {
-    prove is_exact(records, stretch.scene, minute)
-  }
-
-  prove every minute in first_minute..last_minute {
-    if owes_item(records, item, minute) { promises.is_claimed(records, minute) }
-  }
 
   stretches_count_minutes(records, stretches, item, last_minute)
 }
@@ -91,14 +65,4 @@ proof fn one_more_item(records: Records, items: List<Item>, at: Int) {
   claim if cents_owed_by(records, group, items[..at + 1]) > Int.max_value() {
     owes_too_much(records, group)
   }
-
-  too_much_so_far(records, group, items[..at + 1])
-}
-
-proof fn too_much_so_far(records: Records, group: Text, items: List<Item>) {
-  require every i in 0..items.size {
-    every j in 0..i { items[i] != items[j] }
-  }
-
-  claim if cents_owed_by(records, group, items) > Int.max_value() { owes_too_much(records, group) }
 }

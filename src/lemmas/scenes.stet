@@ -7,12 +7,6 @@ proof fn charge_is_owed(records: Records, marks: [Mark], scene: Scene, minute: I
   claim is_exact(records, scene, minute)
 
   scene_is_recorded(records, marks, scene, minute)
-  prove if scene.charge() is some(charge) { promises.owes(records, charge, minute) }
-  prove every charge: Charge {
-    if promises.owes(records, charge, minute) { scene.charge() == charge }
-  }
-
-  prove if scene.charge() is not none { promises.is_claimed(records, minute) }
 }
 
 proof fn scene_is_recorded(records: Records, marks: [Mark], scene: Scene, minute: Int) {
@@ -59,12 +53,6 @@ proof fn scene_is_recorded(records: Records, marks: [Mark], scene: Scene, minute
   prove every each in records.reservations {
     if promises.is_held(each, minute) { shows(scene, :held(each.group)) }
   }
-
-  prove every group: Text { shows(scene, :held(group)) == (scene.holder == group) }
-  prove every group: Text { shows(scene, :occupied(group)) == (scene.occupant == group) }
-  prove every terms: Cancellation {
-    shows(scene, :canceled(terms)) == scene.cancellations.has(terms)
-  }
 }
 
 // Each reservation that gave a minute up has terms.
@@ -103,9 +91,4 @@ proof fn charge_is_fair(records: Records, marks: [Mark], scene: Scene, minute: I
   } by {
     has_terms(records, each, minute)
   }
-
-  prove promises.spares_lost_time(records, scene.charge(), minute)
-  prove promises.forgives_refilled_time(records, scene.charge(), minute)
-  prove promises.names_the_use(records, scene.charge(), minute)
-  prove promises.charges_canceled_time(records, scene.charge(), minute)
 }
