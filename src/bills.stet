@@ -1,4 +1,4 @@
-// Adds up a timeline into one bill for each group. The library starts here, with `bills.of`.
+// Adds up a timeline into one bill for each group.
 part lemmas/minutes
 
 import ./promises { cents_owed, cents_owed_by, minutes_owed, owes_item, owes_too_much, rate_owed }
@@ -31,9 +31,8 @@ pub type Bill {
 // The group owes more than Money can hold.
 pub data TooLarge { group: Text }
 
-// Returns a bill for each group that reserved or used the tunnel, sorted by group. Fails with a
-// `timeline.Clash` or with TooLarge.
-pub fn of(records: Records) -> List<Bill> {
+// Returns a bill for each group that reserved or used the tunnel, sorted by group.
+pub fn of(records: Records) -> List<Bill> fails Clash | TooLarge {
   claim if succeeds { is_by_group(result) }
 
   // All that's owed has a line, nothing has two, and nothing else has one.

@@ -23,9 +23,9 @@ pub data Records {
   faults: List<Span> = [],
 }
 
-// Returns the booked and actual time as one timeline. Fails with a `timeline.Clash` if two groups
-// hold, or are in the tunnel for, the same minute.
-pub fn Records.stretches(self) -> List<Stretch> {
+// Returns the booked and actual time as one timeline. Fails if two groups hold, or are in the
+// tunnel for, the same minute.
+pub fn Records.stretches(self) -> List<Stretch> fails Clash {
   // No minute is in two stretches, so none is charged twice.
   claim if succeeds {
     every i in 0..result.size {
