@@ -59,6 +59,21 @@ test "a cancellation is forgiven to the extent that it's filled again" {
   expect b.total == 400.00
 }
 
+test "time that two groups canceled, and nobody took, isn't called filled again" {
+  weeks = Span { from: march(2, 8), to: march(19, 18) }
+  [a, b] = of(Records {
+    ..empty(),
+    reservations: [
+      Reservation { id: "R1", group: "a", span: weeks, canceled_at: march(1, 12) },
+      Reservation { id: "R2", group: "b", span: hours(15, 8, 18), canceled_at: march(10, 7) },
+    ],
+  }) else panic("two groups have two bills")
+
+  expect a.waived.is_empty() and b.total == 0.00
+  expect b.waived.map(line => line.minutes) == [600]
+  expect b.waived[0].reason is not :filled_again(_)
+}
+
 // A file with a repeated id is refused, but a caller can build such records.
 test "the order of the records doesn't decide a tie, even between cancellations with one id" {
   first = Reservation { id: "R", group: "a", span: hours(8, 8, 18), canceled_at: march(5, 7) }
