@@ -109,8 +109,23 @@ pub fn Scene.charge(self) -> Charge? {
   Charge { group: dearest.group, use: :canceled(dearest) }
 }
 
+// Whether what a waiver tells its group about the minute is so.
+spec fn Scene.bears_out(self, waiver: Waiver) -> Bool {
+  group = waiver.group
+  is_taken = @occupant is not none or @holder is not none
+  match waiver.reason {
+    :fault => @has_fault
+      and (@occupant == group or @holder == group or @cancellations.any(own => own.group == group))
+    :displaced => @holder == group and @occupant is some(other) and other != group
+    :canceled_in_time(own) => @cancellations.has(own) and own.group == group and own.percent == 0
+    :filled_again(own) => @cancellations.has(own) and own.group == group and is_taken
+  }
+}
+
 // Explains each claim on the minute that isn't charged for. Waivers have no price.
 pub fn Scene.waivers(self) -> List<Waiver> {
+  claim every waiver in result { @bears_out(waiver) }
+
   var waivers = List<Waiver>()
   if @has_fault {
     for group in [@occupant, @holder] {
