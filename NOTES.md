@@ -40,6 +40,8 @@ SPEC.md is a short brief. These are the answers that the program uses until the 
 - A group that takes back time that it canceled pays for that time as usual, and no fee.
 - A caller who builds `Records` may repeat an id. A tie between such cancellations falls on the group
   whose name sorts last.
+- A canceled minute is "filled again" only if a group holds it or is in the tunnel. If it stands
+  empty and another cancellation's fee is charged, it's "paid for by another cancellation".
 - A canceled minute in a fault has no fee.
 - A fan run with nobody in the tunnel isn't charged as running. `--timeline` points it out.
 - Each line is rounded once, and half a cent rounds up.

@@ -307,6 +307,7 @@ fn reason_order(reason: Reason) -> (Int, Text) {
   match reason {
     :fault => (0, "")
     :displaced => (1, "")
-    :canceled_in_time(cancellation) | :filled_again(cancellation) => (2, cancellation.reservation)
+    :canceled_in_time(own) | :filled_again(own) => (2, own.reservation)
+    :other_fee_charged(own) => (3, own.reservation)
   }
 }

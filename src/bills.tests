@@ -71,7 +71,7 @@ test "time that two groups canceled, and nobody took, isn't called filled again"
 
   expect a.waived.is_empty() and b.total == 0.00
   expect b.waived.map(line => line.minutes) == [600]
-  expect b.waived[0].reason is not :filled_again(_)
+  expect b.waived[0].reason is :other_fee_charged(_)
 }
 
 // A file with a repeated id is refused, but a caller can build such records.

@@ -86,7 +86,7 @@ fn lines_at(world: World, shifts: [Shift], canceled: [Canceled], minute: Int) ->
     }
   }
 
-  var is_paid = holder is not none or occupant is not none
+  var has_fee = false
   for each in canceled {
     if not each.booking.covers(minute) or each.booking.is_live(minute) { continue }
     group = each.booking.group
@@ -95,12 +95,14 @@ fn lines_at(world: World, shifts: [Shift], canceled: [Canceled], minute: Int) ->
       lines.push(Line { group, name: "in time {terms}" })
     } else if is_faulty {
       lines.push_unique(Line { group, name: "fault" })
-    } else if is_paid {
+    } else if holder is not none or occupant is not none {
       lines.push(Line { group, name: "filled {terms}" })
+    } else if has_fee {
+      lines.push(Line { group, name: "outranked {terms}" })
     } else {
       name = "fee {terms} {staffing}"
       lines.push(Line { group, name, rate: prices.idle, percent: each.percent })
-      is_paid = true
+      has_fee = true
     }
   }
 
@@ -169,6 +171,7 @@ fn real_lines(all: [Bill]) -> List<Text> {
         :displaced => "displaced"
         :canceled_in_time(each) => "in time {terms_of(each)}"
         :filled_again(each) => "filled {terms_of(each)}"
+        :other_fee_charged(each) => "outranked {terms_of(each)}"
       }
 
       lines.push(describe(bill.group, name, line.minutes, 0, 0))
@@ -213,7 +216,7 @@ test "the drawn worlds have every kind of line, and half a cent to round" {
 
   kinds = [
     ": setup", ": running", "overrun_setup", "overrun_running", "idle", "fee", "fault", "displaced",
-    "in time", "filled",
+    "in time", "filled", "outranked",
   ]
   expect kinds.all(kind => names.contains(kind))
   expect has_half_cent

@@ -81,6 +81,8 @@ fn reason_label(reason: Reason) -> Text {
     :displaced => "Displaced by another group"
     :canceled_in_time(cancellation) => with_notice(cancellation)
     :filled_again(cancellation) => "Canceled {cancellation.reservation}, filled again"
+    :other_fee_charged(cancellation) =>
+      "Canceled {cancellation.reservation}, paid for by another cancellation"
   }
 }
 

@@ -104,7 +104,7 @@ test "the printed bills have every line, rate, amount and total" (seed: u64) {
 }
 
 // The example's bills have the other labels.
-test "a cancellation that was in time shows its notice" {
+test "a free cancellation shows its notice, or that another one pays" {
   early = Cancellation {
     reservation: "R1",
     group: "a",
@@ -114,4 +114,5 @@ test "a cancellation that was in time shows its notice" {
   }
 
   expect reason_label(:canceled_in_time(early)) == "Canceled R1, 1 working day ahead"
+  expect reason_label(:other_fee_charged(early)) == "Canceled R1, paid for by another cancellation"
 }

@@ -34,7 +34,12 @@ pub data Scene {
 pub type Use = setup | running | overrun_setup | overrun_running | idle | canceled(Cancellation)
 
 // Why a group doesn't pay for time that it reserved or was in the tunnel for.
-pub type Reason = fault | displaced | canceled_in_time(Cancellation) | filled_again(Cancellation)
+pub type Reason =
+  | fault
+  | displaced
+  | canceled_in_time(Cancellation)
+  | filled_again(Cancellation)
+  | other_fee_charged(Cancellation)  // Nobody took the time, but another cancellation pays for it.
 
 pub data Charge { group: Text, use: Use }
 pub data Waiver { group: Text, reason: Reason }
@@ -119,6 +124,11 @@ spec fn Scene.bears_out(self, waiver: Waiver) -> Bool {
     :displaced => @holder == group and @occupant is some(other) and other != group
     :canceled_in_time(own) => @cancellations.has(own) and own.group == group and own.percent == 0
     :filled_again(own) => @cancellations.has(own) and own.group == group and is_taken
+    :other_fee_charged(own) => @cancellations.has(own)
+      and own.group == group
+      and @charge() is some(charge)
+      and charge.use is :canceled(paid)
+      and paid != own
   }
 }
 
@@ -142,8 +152,10 @@ pub fn Scene.waivers(self) -> List<Waiver> {
       waivers.push(Waiver { group, reason: :canceled_in_time(cancellation) })
     } else if @has_fault {
       waivers.push_unique(Waiver { group, reason: :fault })
-    } else if charged != Use.canceled(cancellation) {
+    } else if @holder is not none or @occupant is not none {
       waivers.push(Waiver { group, reason: :filled_again(cancellation) })
+    } else if charged != Use.canceled(cancellation) {
+      waivers.push(Waiver { group, reason: :other_fee_charged(cancellation) })
     }
   }
 

@@ -50,5 +50,5 @@ test "of two cancellations, the higher fee pays, then the later, then the last i
   )
   scene = Scene { cancellations: if each(false, true) { [payer, other] } else { [other, payer] } }
   expect scene.charge() == pays(payer.group, :canceled(payer))
-  expect scene.waivers() == let_off(other.group, :filled_again(other))
+  expect scene.waivers() == let_off(other.group, :other_fee_charged(other))
 }
