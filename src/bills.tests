@@ -87,6 +87,11 @@ test "the order of the records doesn't decide a tie, even between cancellations 
   expect of(Records { ..empty(), reservations }).map(bill => bill.total) == [0.00, 1000.00]
 }
 
+test "a canceled reservation that's listed twice has its free hours counted once" {
+  early = Reservation { id: "R", group: "a", span: hours(22, 8, 18), canceled_at: march(1, 7) }
+  expect of(Records { ..empty(), reservations: [early, early] })[0].waived[0].minutes == 600
+}
+
 test "a line is rounded once, however many stretches it has" {
   stays = [9, 10, 11].map(hour => Occupancy {
     group: "a",
