@@ -259,6 +259,19 @@ test "the order of the records doesn't matter" (seed: u64) {
   expect bills.of(backward) == bills.of(records)
 }
 
+test "listing every record twice changes no bill" (seed: u64) {
+  records = draw_world(seed).records()
+  twice = Records {
+    ..records,
+    reservations: records.reservations + records.reservations,
+    occupancy: records.occupancy + records.occupancy,
+    fan_runs: records.fan_runs + records.fan_runs,
+    faults: records.faults + records.faults,
+  }
+
+  expect bills.of(twice) == bills.of(records)
+}
+
 // In 6,000ths of a cent.
 fn cost_before_rounding(world: World, group: Str) -> Int {
   bill = bills.of(world.records()).first_where(each => each.group == group) else return 0
