@@ -132,32 +132,36 @@ spec fn Scene.bears_out(self, waiver: Waiver) -> Bool {
   }
 }
 
-// Explains each claim on the minute that isn't charged for. Waivers have no price.
+// Explains, once each, the claims on the minute that aren't charged for. Waivers have no price.
 pub fn Scene.waivers(self) -> List<Waiver> {
   claim every waiver in result { @bears_out(waiver) }
 
-  var waivers = List<Waiver>()
+  var waivers = Set<Waiver>()
   if @has_fault {
     for group in [@occupant, @holder] {
-      waivers.push_unique(Waiver { group: group else continue, reason: :fault })
+      invariant every waiver in waivers { @bears_out(waiver) }
+
+      waivers.add(Waiver { group: group else continue, reason: :fault })
     }
   } else if @holder is some(group) and @occupant is some(other) and other != group {
-    waivers.push(Waiver { group, reason: :displaced })
+    waivers.add(Waiver { group, reason: :displaced })
   }
 
   charged = @charge().map(charge => charge.use)
   for cancellation in @cancellations {
+    invariant every waiver in waivers { @bears_out(waiver) }
+
     group = cancellation.group
     if cancellation.percent == 0 {
-      waivers.push(Waiver { group, reason: :canceled_in_time(cancellation) })
+      waivers.add(Waiver { group, reason: :canceled_in_time(cancellation) })
     } else if @has_fault {
-      waivers.push_unique(Waiver { group, reason: :fault })
+      waivers.add(Waiver { group, reason: :fault })
     } else if @holder is not none or @occupant is not none {
-      waivers.push(Waiver { group, reason: :filled_again(cancellation) })
+      waivers.add(Waiver { group, reason: :filled_again(cancellation) })
     } else if charged != Use.canceled(cancellation) {
-      waivers.push(Waiver { group, reason: :other_fee_charged(cancellation) })
+      waivers.add(Waiver { group, reason: :other_fee_charged(cancellation) })
     }
   }
 
-  waivers
+  waivers.keys()
 }
