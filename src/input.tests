@@ -38,6 +38,12 @@ test "an accent that's encoded in two ways doesn't make two groups" {
   expect read(source) fails Invalid { path: "reservations[2].group", .. }
 }
 
+test "a no-break space doesn't make two groups, and a zero-width space isn't a name" {
+  source = example.replace("Airfoils", "Aero Lab").replace("Cycling", "Aero\u{a0}Lab")
+  expect read(source) fails Invalid { path: "reservations[2].group", .. }
+  expect mistake("Cycling", "\u{200b}") == "reservations[2].group: can't be blank"
+}
+
 test "a mistake in the records is refused, with its place" {
   expect mistake(`"R2"`, `"R1"`) == "reservations[1].id: is the id of an earlier reservation"
   expect mistake(`"R2"`, `""`) == "reservations[1].id: can't be blank"
