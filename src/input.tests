@@ -1,11 +1,13 @@
 import ./helpers { example, hours, utc }
 import ./worlds { draw_world }
 
-// Says what's wrong with the example once `before` is changed to `after`.
-fn mistake(before: Str, after: Str) -> Text {
-  _ = read(example.replace(before, after)) catch e { return "{e.path}: {e.reason}" }
+fn mistake_in(source: [u8]) -> Text {
+  _ = read(source) catch e { return "{e.path}: {e.reason}" }
   "nothing"
 }
+
+// Says what's wrong with the example once `before` is changed to `after`.
+fn mistake(before: Str, after: Str) -> Text { mistake_in(example.replace(before, after)) }
 
 test "the example is read, in its own time zone" {
   found = read(example)
@@ -42,6 +44,33 @@ test "a no-break space doesn't make two groups, and a zero-width space isn't a n
   source = example.replace("Airfoils", "Aero Lab").replace("Cycling", "Aero\u{a0}Lab")
   expect read(source) fails Invalid { path: "reservations[2].group", .. }
   expect mistake("Cycling", "\u{200b}") == "reservations[2].group: can't be blank"
+}
+
+// Says what's wrong with the example once two of its groups are renamed.
+fn with_groups(first: Str, second: Str) -> Text {
+  mistake_in(example.replace("Airfoils", first).replace("Cycling", second))
+}
+
+test "no character that's shown as a gap, or not at all, makes a name or a second group" {
+  var tried = 0
+  for code in 0..0x110000 {
+    c = Char.of(u32(code)) else continue
+    category = unicode.category(c)
+    if category is :space_separator or (category is :format and unicode.char_width(c) == 0) {
+      tried += 1
+      expect with_groups("Aero Lab", "{c}") == "reservations[2].group: can't be blank"
+      for name in ["{c}Aero Lab", "Aero {c}Lab", "Aero Lab {c}"] {
+        expect with_groups("Aero Lab", name).starts_with(`reservations[2].group: is spelled "Aero`)
+      }
+    }
+  }
+
+  expect tried > 100
+}
+
+test "names that can be told apart are two groups" {
+  other = each("AeroLab", "A\u{e9}ro Lab", "Aero-Lab", "Aero Lab 2", "Wind\u{a0}Lab", "a\u{200c}b")
+  expect with_groups("Aero Lab", other) == "nothing"
 }
 
 test "a mistake in the records is refused, with its place" {
