@@ -52,7 +52,8 @@ SPEC.md is a short brief. These are the answers that the program uses until the 
 - Of several clashes between groups, the earliest is reported.
 - A file is refused, at its first mistake, for:
   - an unknown field, a blank name or id, or a reservation id that's used twice
-  - two group names that differ only in case, spaces at the ends or how an accent is encoded
+  - two group names that differ only in case, in invisible characters, in the kind or number of
+    spaces at their ends or between their words, or in how an accent is encoded
   - a date with no time, a part of a minute, a time outside the years 1 to 9998, or a span that
     doesn't end after it starts
   - a time with no offset that a clock change skips or repeats

@@ -13,7 +13,7 @@ import ./tariff { Tariff }
 // `path` says where the value is, as in reservations[2].from. It's empty for the whole file.
 pub data Invalid { path: Text, reason: Text }
 
-type Name = Text where not unicode.trim(it).is_empty(), "can't be blank"
+type Name = Text where not as_seen(it).is_empty(), "can't be blank"
 type ClockTime = time.TimeOfDay where it.second == 0 and it.ms == 0, "must be a whole minute"
 
 data File is Json {
@@ -103,12 +103,26 @@ fn Reader.occupancy(edit self, path: Str, written: WrittenOccupancy) -> Occupanc
 
 // Two spellings would count as two groups, and one would seem to displace the other.
 fn Reader.group(edit self, path: Str, name: Text) -> Text {
-  first = @spellings.get_or_insert(unicode.name_key(name), name)
-  if first != name {
-    fail Invalid { path: "{path}.group", reason: "is spelled {json.quote(first)} elsewhere" }
+  first = @spellings.get_or_insert(unicode.name_key(as_seen(name)), name)
+  if first == name { return name }
+  hint = if as_seen(first) == as_seen(name) {
+    ", with other spaces or unseen characters"
+  } else {
+    ""
   }
 
-  name
+  fail Invalid { path: "{path}.group", reason: "is spelled {json.quote(first)} elsewhere{hint}" }
+}
+
+// Returns a name without its invisible characters, and with one plain space between its words.
+fn as_seen(name: Str) -> Text {
+  var visible = ""
+  for c in name.chars {
+    is_invisible = unicode.is_default_ignorable(c) or unicode.category(c) is :format
+    if not is_invisible { visible.push_char(c) }
+  }
+
+  unicode.words(visible).join(" ")
 }
 
 fn Reader.span(self, path: Str, from: Str, to: Str) -> Span {

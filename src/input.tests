@@ -41,8 +41,8 @@ test "an accent that's encoded in two ways doesn't make two groups" {
 }
 
 test "a no-break space doesn't make two groups, and a zero-width space isn't a name" {
-  source = example.replace("Airfoils", "Aero Lab").replace("Cycling", "Aero\u{a0}Lab")
-  expect read(source) fails Invalid { path: "reservations[2].group", .. }
+  expect with_groups("Aero Lab", "Aero\u{a0}Lab")
+    == `reservations[2].group: is spelled "Aero Lab" elsewhere, with other spaces or unseen characters`
   expect mistake("Cycling", "\u{200b}") == "reservations[2].group: can't be blank"
 }
 
