@@ -76,11 +76,12 @@ test "a shift is found however far the clocks go back after it" {
 }
 
 test "in every zone, a time that's skipped is reached as the clocks change" {
+  end = spans.moment(utc("2100-01-01T00:00"))
   var skips = 0
   for name in tzdata.names() {
     calendar = office(name)
     var change = spans.moment(utc("1800-01-01T00:00"))
-    while calendar.zone.next_change(change) is some(next) and next.seconds() < march(1, 0) * 60 {
+    while calendar.zone.next_change(change) is some(next) and next < end {
       change = next
       first = calendar.zone.to_local(change - 1s).plus(1s) else panic("not a time")
       last = calendar.zone.to_local(change).plus(-1s) else panic("not a time")
