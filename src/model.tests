@@ -229,6 +229,18 @@ test "the drawn worlds have night shifts, round-the-clock shifts and every place
   expect Place.all.all(place => all.any(world => world.place == place))
 }
 
+// The proofs and the bills see staffing only where a minute is charged, but the timeline shows
+// more.
+test "every stretch of the timeline is staffed just when the model says" (seed: u64) {
+  world = draw_world(seed)
+  shifts = shifts_of(world)
+  for stretch in world.records().stretches() {
+    for minute in stretch.span.from..stretch.span.to {
+      expect stretch.scene.is_staffed == shifts.any(shift => shift.first <= minute <= shift.last)
+    }
+  }
+}
+
 // Whole bills seldom begin or end at a clock change, which is where a shift is most easily missed.
 test "the calendar matches the model in short periods around a clock change" (seed: u64) {
   world = draw_world(seed)
