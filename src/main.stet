@@ -18,7 +18,8 @@ data Options {
 
 Options is cli.Cli { file as "FILE" }
 
-// Exits with 1 if the records can't be billed, and with 2 for a wrong option or an unreadable file.
+// Exits with 1 if the records can't be billed, and with 2 for a wrong option or
+// a failed read or write.
 fn main() -> u8 {
   options = cli.read<Options>("tunnel-bills") catch e { return cli.report(e) }
   source = io.reader_or_stdin(options.file.path()).read_all() catch e {
