@@ -20,9 +20,9 @@ SPEC.md is a short brief. These are the answers that the program uses until the 
 7. **May rounding make a cancellation cost a few cents more?** Yes. Rule 6 is about each minute's price,
    and rule 7 rounds each line. Two idle minutes at 100.00 an hour cost 3.33, but if the second is
    canceled at a 100% fee, they're two lines of 1.67. Each line that's split can add a cent, so six
-   of them can add 0.06. Rounding only the total would end that, but the lines wouldn't add up to it.
-8. **Is the fee waived if a group cancels because of a fault or an overrun?** No. Only the minutes of
-   the fault or the overrun are free. A group that gives up its week on Monday, during a fault that
+   can add 0.06. Rounding only the total would end that, but the lines wouldn't add up to it.
+8. **Is the fee waived if a group cancels because of a fault or an overrun?** No. Only the minutes
+   of the fault or the overrun are free. A group that gives up its week on Monday, in a fault that
    ends on Tuesday, pays the fee for no notice from then on. The records don't say why it canceled.
 9. **Should a file have a billing period, or a longest span?** It has neither, so a mistyped year is
    billed as written, and can take gigabytes (README.md has the sizes). A period would catch that.

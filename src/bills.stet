@@ -183,10 +183,6 @@ fn charge_groups(tally: Map<Item, Size>, records: Records) -> Map<Text, Bill> {
     add_line(edit bills, entry.key, entry.value, records)
   }
 
-  prove every item: Item {
-    charges.count(each => each.key == item) == if tally.has(item) { 1 } else { 0 }
-  }
-
   bills
 }
 

@@ -117,9 +117,9 @@ proof fn fee_is_no_higher(
   if is_given_up(was, minute) and was.canceled_at is some(then) and now.canceled_at is some(at) {
     (old_terms, new_terms) = (terms_of(later, was, then), terms_of(later, now, at))
 
-    // The later cancellation has no more notice, so its fee is no lower and it ranks higher.
+    // The later cancellation has no more notice, so its fee is no lower.
     calendar.canceling_earlier_gives_no_less_notice(later.calendar, at, then, was.span.from)
-    prove outranks(old_terms, new_terms)
+    prove outranks(old_terms, new_terms)  // If the fees are the same, the later one pays.
 
     // So the group paid for this minute anyway, by that cancellation or by another of its own.
     dearest = if outranks(terms, old_terms) { terms } else { old_terms }
