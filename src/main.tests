@@ -51,6 +51,19 @@ test "records that can't be billed get a reason and no bills" with scenarios {
   })
 }
 
+test "a mistyped year gets a reason and no bills" with scenarios {
+  with_tool(() => {
+    expect run_changed("2027-03-01T20:00", "2028-03-01T20:00")
+      == refused("fan_runs[0].to: must be at most 360 days after from")
+    expect run_changed(
+      `"2027-03-04T08:00", "to": "2027-03-04T15:00"`,
+      `"9027-03-04T08:00", "to": "9027-03-04T15:00"`,
+    ) == refused("occupancy[2].from: must be in the years 1900 to 2199")
+    expect run_changed("2027-02-25", "0027-02-25")
+      == refused("reservations[2].canceled_at: must be in the years 1900 to 2199")
+  })
+}
+
 test "a missing file or a wrong option exits with 2" with scenarios {
   with_tool(() => {
     expect run_command("x")
