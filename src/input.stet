@@ -43,9 +43,19 @@ type Reader {
   spellings: Map<Text, Text> = Map(),  // Each group's name as first written, by its name key.
 }
 
+// Whether a span lasts no more than the 8,640 hours that a file may give it.
+spec fn is_within_limit(span: Span) -> Bool { span.to - span.from <= 8640 * 60 }
+
 // Fails with Invalid at the first mistake. An unknown field is one, since a misspelled "faults" or
 // "canceled_at" would otherwise overcharge.
 pub fn read(source: [u8]) -> Records {
+  claim if succeeds {
+    (every reservation in result.reservations { is_within_limit(reservation.span) })
+      and (every stay in result.occupancy { is_within_limit(stay.span) })
+      and (every run in result.fan_runs { is_within_limit(run) })
+      and (every fault in result.faults { is_within_limit(fault) })
+  }
+
   file = json.decode_strict<File>(source) catch e {
     fail Invalid { path: e.path, reason: "{e.reason}" }
   }

@@ -1,5 +1,5 @@
 import ./helpers { example, hours, utc }
-import ./worlds { draw_world }
+import ./worlds { Event, World, draw_world, hour }
 
 fn mistake_in(source: [u8]) -> Text {
   _ = read(source) catch e { return "{e.path}: {e.reason}" }
@@ -33,6 +33,51 @@ test "drawn records are read as they were written" (seed: u64) {
   expect found.occupancy == meant.occupancy
   expect found.fan_runs == meant.fan_runs
   expect found.faults == meant.faults
+}
+
+const lists: List<Text> = ["reservations", "occupancy", "fan_runs", "faults"]
+
+// Returns a drawn world's file, with `event` as its only record.
+fn file_with(world: World, list: Str, event: Event) -> Text {
+  var alone = World { ..world, bookings: [], stays: [], fans: [], faults: [] }
+  match list {
+    "reservations" => alone.bookings.push(Event { ..event, id: "R" })
+    "occupancy" => alone.stays.push(event)
+    "fan_runs" => alone.fans.push(event)
+    else => alone.faults.push(event)
+  }
+
+  alone.json()
+}
+
+type Year = Int where 0 <= it <= 9999
+
+test "every time of every record has to be in the years 1900 to 2199" (seed: u64, drawn: Year) {
+  world = draw_world(seed)
+  list = each(lists)
+  at = utc("2027-06-01T12:00")
+  canceled_at: Int? = if list == "reservations" { at } else { none }
+  source = file_with(world, list, Event { group: "a", from: at, to: at + hour, canceled_at })
+  for field in ["from", "to", "canceled_at"] {
+    for year in [drawn, 27, 1899, 1900, 2199, 2200] {
+      mistyped = source.replace("\"{field}\": \"2027", "\"{field}\": \"{year.zero_pad(4)}")
+      if mistyped == source { continue }
+      expect (mistake_in(mistyped) == "{list}[0].{field}: must be in the years 1900 to 2199")
+        == (year < 1900 or year > 2199)
+    }
+  }
+}
+
+// Each record ends soon after a clock change, so its length on the clocks is another one.
+test "every record may last 8,640 hours as time passes, and no longer" (seed: u64, more: u16) {
+  world = draw_world(seed)
+  list = each(lists)
+  to = world.middle + 2 * hour
+  for over in [-1 - Int(more), -1, 0, 1, 1 + Int(more)] {
+    source = file_with(world, list, Event { group: "a", from: to - 8640 * hour - over, to })
+    expect mistake_in(source)
+      == if over > 0 { "{list}[0].to: must be at most 360 days after from" } else { "nothing" }
+  }
 }
 
 test "an accent that's encoded in two ways doesn't make two groups" {

@@ -214,10 +214,14 @@ pub fn World.records(self) -> Records {
   }
 }
 
-// Writes the local time, or UTC within a day of the clock change.
+// Writes the local time, or UTC within a day of the clock change. A place's offsets hold only for
+// the weeks around that, so a time that's further off is in UTC too.
 fn World.written(self, minute: Int) -> Text {
   change = utc(@place.change)
-  if (minute - change).abs() <= day { return zone.format(`"%FT%H:%MZ"`, spans.moment(minute)) }
+  if not (day < (minute - change).abs() < 20 * day) {
+    return zone.format(`"%FT%H:%MZ"`, spans.moment(minute))
+  }
+
   offset = if minute < change { @place.before } else { @place.after }
   zone.format(`"%FT%H:%M"`, spans.moment(minute + offset))
 }
