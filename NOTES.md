@@ -24,8 +24,6 @@ SPEC.md is a short brief. These are the answers that the program uses until the 
 8. **Is the fee waived if a group cancels because of a fault or an overrun?** No. Only the minutes
    of the fault or the overrun are free. A group that gives up its week on Monday, in a fault that
    ends on Tuesday, pays the fee for no notice from then on. The records don't say why it canceled.
-9. **Should a file have a billing period, or a longest span?** It has neither, so a mistyped year is
-   billed as written, and can take gigabytes (README.md has the sizes). A period would catch that.
 
 ## Rules that must always hold
 1. No minute is charged twice, to one group or to two.
@@ -38,6 +36,7 @@ SPEC.md is a short brief. These are the answers that the program uses until the 
    canceling earlier never makes a minute dearer for the group that cancels.
 7. A bill adds up: each line is its minutes at its rate, to the nearest cent, and the total is the
    sum of the lines.
+8. A file outside the limits on years and lengths gets no bills.
 
 ## Other rules
 - A group's own reservations or stays may overlap, and so may faults and fan runs. Each minute counts
@@ -55,12 +54,14 @@ SPEC.md is a short brief. These are the answers that the program uses until the 
 - Time is billed as it passes, so a day on which the clocks change has 23 or 25 hours. A shift
   belongs to the day on which it opens, and opens and closes when the clocks first reach its times.
   A shift that a clock change skips altogether isn't a day of notice.
+- A time's year is the one that's written, so `2199-12-31T24:00` is inside the limits. The 360 days
+  cover all of a reservation, canceled or not. Holidays may be in any year.
 - Of several clashes between groups, the earliest is reported.
 - A file is refused, at its first mistake, for:
   - an unknown field, a blank name or id, or a reservation id that's used twice
   - two group names that differ only in case, in invisible characters, in the kind or number of
     spaces at their ends or between their words, or in how an accent is encoded
-  - a date with no time, a part of a minute, a time outside the years 1 to 9998, or a span that
+  - a date with no time, a year that doesn't have four digits, a part of a minute, or a span that
     doesn't end after it starts
   - a time with no offset that a clock change skips or repeats
   - a negative rate, a fee outside 0 to 100%, a tier with `notice_under` below 1, two fees for the

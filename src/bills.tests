@@ -1,3 +1,4 @@
+import ./calendar { Calendar }
 import ./helpers { hours, march, office, sample_tariff }
 import ./records { Occupancy, Reservation }
 import ./rules { Cancellation }
@@ -111,6 +112,16 @@ test "a cancellation that splits a line can add a cent by rounding" {
 
   expect of(no_show)[0].total == 3.33
   expect of(canceled)[0].total == 3.34
+}
+
+test "a caller's records may have any year and any length, unlike a file's" {
+  set_time_limit(120s)
+  always = Reservation { id: "R1", group: "a", span: Span { from: first_minute, to: last_minute } }
+  rates = Rates { setup: 20.00, running: 50.00, idle: 0.60 }
+  tariff = Tariff { ..sample_tariff(), staffed: rates, unstaffed: rates }
+  calendar = Calendar { ..office(), working_days: [:mon] }
+  expect of(Records { calendar, tariff, reservations: [always] })[0].total.units
+    == always.span.minutes()
 }
 
 test "a line or a total that's too large is refused" {

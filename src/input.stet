@@ -13,6 +13,9 @@ import ./tariff { Tariff }
 // `path` says where the value is, as in reservations[2].from. It's empty for the whole file.
 pub data Invalid { path: Text, reason: Text }
 
+// A longer record most likely has a mistyped year.
+const max_days = 360
+
 type Name = Text where not as_seen(it).is_empty(), "can't be blank"
 type ClockTime = time.TimeOfDay where it.second == 0 and it.ms == 0, "must be a whole minute"
 
@@ -136,10 +139,16 @@ fn as_seen(name: Str) -> Text {
 }
 
 fn Reader.span(self, path: Str, from: Str, to: Str) -> Span {
+  claim if succeeds { is_within_limit(result) }
+
   start = @minute("{path}.from", from)
   end = @minute("{path}.to", to)
   if end <= start {
     fail Invalid { path: "{path}.to", reason: "must be after from" }
+  }
+
+  if end - start > max_days * 24 * 60 {
+    fail Invalid { path: "{path}.to", reason: "must be at most {max_days} days after from" }
   }
 
   Span { from: start, to: end }

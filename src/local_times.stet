@@ -5,7 +5,7 @@ import ./spans { Minute }
 pub table Problem | message: Str {
   malformed       | "must be a date and a time, such as 2027-03-01T08:00"
   partial_minute  | "must be a whole minute"
-  out_of_range    | "must be in the years 1 to 9998"
+  out_of_range    | "must be in the years 1900 to 2199"
   skipped         | "never happens, because the clocks go forward"
   ambiguous       | "happens twice, because the clocks go back, so add its offset, such as +01:00"
 }
@@ -15,6 +15,9 @@ pub fn read(text: Str, clocks: Zone) -> Minute {
   // A date alone could mean either end of that day, and the bills would differ.
   if not text.has(':') { fail Problem.malformed }
   parsed = zone.parse_iso8601(text) else fail Problem.malformed
+
+  // The year is read from the text, since 24:00 or a week date may be parsed into another one.
+  if text.first_bytes(4).to_int() is not some(1900..=2199) { fail Problem.out_of_range }
   moment = match parsed.moment_in(clocks) {
     :unique(only) => only
     :ambiguous(_, _) => fail Problem.ambiguous
@@ -22,7 +25,7 @@ pub fn read(text: Str, clocks: Zone) -> Minute {
   }
 
   if moment.ms() % 60_000 != 0 or parsed.extra_nanos != 0 { fail Problem.partial_minute }
-  Minute.of(moment.ms() / 60_000) else fail Problem.out_of_range
+  Minute.of(moment.ms() / 60_000) else panic("every minute of those years is a Minute")
 }
 
 // Adds the offset only to a time that happens twice.

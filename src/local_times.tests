@@ -20,6 +20,20 @@ test "a time that isn't one whole minute is refused" {
   expect read("2027-10-31T02:30", berlin()) fails :ambiguous
 }
 
+test "the limits are on the year as it's written" {
+  expect read("2199-12-31T24:00", berlin()) == utc("2199-12-31T23:00")
+  expect read("2199-12-31T23:00-05:00", berlin()) == utc("2200-01-01T04:00")
+  expect read("1900-01-01T00:00", berlin()) == utc("1899-12-31T23:00")
+  outside =
+    each("1899-12-31T24:00", "2200-01-01T00:00+14:00", "2200-W01-1T08:00", "22000101T0800+01:00")
+  expect read(outside, berlin()) fails :out_of_range
+}
+
+// Berlin's clocks weren't a whole number of minutes from UTC in the year 27.
+test "a wrong year is named before what the clocks did in it" {
+  expect read(each("0027-03-01T08:00", "2227-03-25T02:30"), berlin()) fails :out_of_range
+}
+
 test "a time reads back, even as the clocks change" {
   start = utc(each("2027-03-27T22:00", "2027-10-30T22:00"))
   for minute in start..start + 6 * 60 { expect read(text(minute, berlin()), berlin()) == minute }

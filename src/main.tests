@@ -64,6 +64,35 @@ test "a mistyped year gets a reason and no bills" with scenarios {
   })
 }
 
+// The example's settings, with other records.
+fn run_records(records: Str) -> CommandResult {
+  (settings, _) = example.utf8_lossy().cut_text(`"reservations"`)
+  run_command("-", input: "{settings}{records}}")
+}
+
+test "a file at the limits is billed" with scenarios {
+  records = `
+    "occupancy": [
+      {"group": "Airfoils", "from": "1900-01-01T00:00", "to": "1900-01-01T01:00"},
+      {"group": "Airfoils", "from": "2199-12-31T22:59", "to": "2199-12-31T23:59"},
+      {"group": "Bridges", "from": "2027-12-27T08:00", "to": "2027-12-27T12:00"}
+    ],
+    "faults": [{"from": "2027-01-01T10:00", "to": "2027-12-27T10:00"}]
+    `
+  expected = """
+    Airfoils                    Hours    Rate  Amount
+      Overrun setup, unstaffed   2:00   20.00   40.00
+      Total                                     40.00
+
+    Bridges                     Hours    Rate  Amount
+      Overrun setup, staffed     2:00  200.00  400.00
+      Lost to a facility fault   2:00            free
+      Total                                    400.00
+
+    """
+  with_tool(() => { expect run_records(records) == printed(expected) })
+}
+
 test "a missing file or a wrong option exits with 2" with scenarios {
   with_tool(() => {
     expect run_command("x")

@@ -44,9 +44,12 @@ def a_century_of_busy_days():
     assert found == [f"{amount * len(days)}.00" for amount in daily], found
 
 
-def the_longest_reservation():
-    found = totals(reservations=[{"id": "r", "group": "a", "from": "0001-01-01T00:00", "to": "9999-01-01T00:00"}])
-    assert found == [f"{(datetime(9999, 1, 1) - datetime(1, 1, 1)).days * 24 * 10}.00"], found
+def the_longest_reservations_through_all_the_years():
+    first, end = ((datetime(year, 1, 1) - START).days * 24 for year in (1900, 2200))
+    found = totals(
+        reservations=[span(h, min(h + 8640, end - 1), id=f"r{h}", group="a") for h in range(first, end, 8640)]
+    )
+    assert found == [f"{(end - 1 - first) * 10}.00"], found
 
 
 def a_thousand_cancellations_of_the_same_time():
@@ -57,5 +60,5 @@ def a_thousand_cancellations_of_the_same_time():
 
 
 a_century_of_busy_days()
-the_longest_reservation()
+the_longest_reservations_through_all_the_years()
 a_thousand_cancellations_of_the_same_time()
