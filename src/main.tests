@@ -64,6 +64,12 @@ test "a mistyped year gets a reason and no bills" with scenarios {
   })
 }
 
+test "a time with 60 seconds gets a reason and no bills" with scenarios {
+  with_tool(() => {
+    expect run_changed("02T17:00", "02T17:00:60") == refused("faults[0].to: must be a whole minute")
+  })
+}
+
 // The example's settings, with other records.
 fn run_records(records: Str) -> CommandResult {
   (settings, _) = example.utf8_lossy().cut_text(`"reservations"`)
