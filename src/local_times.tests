@@ -20,6 +20,35 @@ test "a time that isn't one whole minute is refused" {
   expect read("2027-10-31T02:30", berlin()) fails :ambiguous
 }
 
+// Some of these dates and offsets have a 60 of their own.
+test "in every form, a time is read just when its seconds are zero" {
+  (date, colon) = each(
+    ("2060-02-29T", ":"),
+    ("2060-02-29t", ":"),
+    ("2060-02-29 ", ":"),
+    ("2060-060T", ":"),
+    ("2060-W09-7T", ":"),
+    ("20600229T", ""),
+  )
+  offset = each("+06:00", "+06:00[Etc/GMT-6]")
+  expect read("{date}06{offset}", berlin()) == utc("2060-02-29T00:00")
+  for (hour, minute) in [("06", "00"), ("16", "06"), ("23", "59")] {
+    start = "{date}{hour}{colon}{minute}"
+    meant = utc("2060-02-29T{hour}:{minute}") - 6 * 60
+    expect read("{start}{offset}", berlin()) == meant
+    for seconds in 0..=60 {
+      for fraction in ["", ".000", ",0", ".60"] {
+        written = "{start}{colon}{seconds.zero_pad(2)}{fraction}{offset}"
+        if seconds == 0 and fraction != ".60" {
+          expect read(written, berlin()) == meant
+        } else {
+          expect read(written, berlin()) fails :partial_minute
+        }
+      }
+    }
+  }
+}
+
 test "the limits are on the year as it's written" {
   expect read("2199-12-31T24:00", berlin()) == utc("2199-12-31T23:00")
   expect read("2199-12-31T23:00-05:00", berlin()) == utc("2200-01-01T04:00")
