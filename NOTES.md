@@ -61,8 +61,8 @@ SPEC.md is a short brief. These are the answers that the program uses until the 
   - an unknown field, a blank name or id, or a reservation id that's used twice
   - two group names that differ only in case, in invisible characters, in the kind or number of
     spaces at their ends or between their words, or in how an accent is encoded
-  - a date with no time, a year that doesn't have four digits, a part of a minute, or a span that
-    doesn't end after it starts
+  - a date with no time, a year that doesn't have four digits, a part of a minute, a time with 60
+    seconds, or a span that doesn't end after it starts
   - a time with no offset that a clock change skips or repeats
   - a negative rate, a fee outside 0 to 100%, a tier with `notice_under` below 1, two fees for the
     same notice, or a higher fee for longer notice

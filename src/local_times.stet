@@ -18,6 +18,7 @@ pub fn read(text: Str, clocks: Zone) -> Minute {
 
   // The year is read from the text, since 24:00 or a week date may be parsed into another one.
   if text.first_bytes(4).to_int() is not some(1900..=2199) { fail Problem.out_of_range }
+  if has_leap_second(text) { fail Problem.partial_minute }
   moment = match parsed.moment_in(clocks) {
     :unique(only) => only
     :ambiguous(_, _) => fail Problem.ambiguous
@@ -26,6 +27,16 @@ pub fn read(text: Str, clocks: Zone) -> Minute {
 
   if moment.ms() % 60_000 != 0 or parsed.extra_nanos != 0 { fail Problem.partial_minute }
   Minute.of(moment.ms() / 60_000) else panic("every minute of those years is a Minute")
+}
+
+const date_ends = ascii_set("Tt ")
+const clock_chars = ascii_set("0123456789:")
+
+// Whether an ISO 8601 time has 60 seconds, which the parser turns into the next whole minute.
+fn has_leap_second(text: Str) -> Bool {
+  start = (text.find_in(date_ends) else return false) + 1
+  digits = text[start..text.skip(start, clock_chars)].replace(":", "")
+  digits.size == 6 and digits.ends_with("60")
 }
 
 // Adds the offset only to a time that happens twice.
