@@ -1,29 +1,9 @@
 # Notes
 
 ## Open questions
-SPEC.md is a short brief. These are the answers that the program uses until the owner gives others.
-
-1. **What are setup and idle time?** Setup is any time that a group is in the tunnel with the fan
-   off, including pauses between runs. Idle is reserved time with nobody in the tunnel, so a group
-   that finishes early pays the idle rate until it cancels the rest or somebody else moves in.
-2. **Does an overrun cost extra?** No. It has its own lines, at the usual setup and running rates. A
-   surcharge would fall on groups that overrun only to make up time lost to a fault or displacement.
-3. **What is a cancellation fee a share of?** Of the idle rate, which is what a no-show pays.
-4. **How is notice counted?** In working days whose staffed hours lie wholly between the
-   cancellation and the reservation's start. Canceling at 10:00 on Monday for 08:00 the next Monday
-   gives four days, not five. The whole reservation has one notice, however long it is.
-5. **Who pays when a minute is canceled, booked again and canceled again?** Only the cancellation
-   with the highest fee, so booking and canceling again can't lower a fee. On a tie the later one
-   pays, and then the one whose reservation id sorts last.
-6. **What if the records put two groups in the tunnel at once, or give both the same minute?** They
-   are refused, with the groups and the time, since any bill would be a guess.
-7. **May rounding make a cancellation cost a few cents more?** Yes. Rule 6 is about each minute's price,
-   and rule 7 rounds each line. Two idle minutes at 100.00 an hour cost 3.33, but if the second is
-   canceled at a 100% fee, they're two lines of 1.67. Each line that's split can add a cent, so six
-   can add 0.06. Rounding only the total would end that, but the lines wouldn't add up to it.
-8. **Is the fee waived if a group cancels because of a fault or an overrun?** No. Only the minutes
-   of the fault or the overrun are free. A group that gives up its week on Monday, in a fault that
-   ends on Tuesday, pays the fee for no notice from then on. The records don't say why it canceled.
+1. **May an id decide which group pays?** It does, as the last tie below. If two groups cancel the
+   same minute at the very same time, booking it as several reservations under other ids can move
+   its fee to the other group. The fee itself stays the same, which is how rule 9 is read.
 
 ## Rules that must always hold
 1. No minute is charged twice, to one group or to two.
@@ -37,19 +17,47 @@ SPEC.md is a short brief. These are the answers that the program uses until the 
 7. A bill adds up: each line is its minutes at its rate, to the nearest cent, and the total is the
    sum of the lines.
 8. A file outside the limits on years and lengths gets no bills.
+9. A canceled minute's fee is the same whether its time was booked as one reservation or as several
+   that were canceled together.
 
 ## Other rules
+- Setup is any time that a group is in the tunnel with the fan off, including pauses between runs.
+  Idle is reserved time with nobody in the tunnel, so a group that finishes early pays the idle rate
+  until it cancels the rest or somebody else moves in.
+- An overrun costs nothing extra. It has its own lines, at the usual setup and running rates.
+- A cancellation fee is a share of the idle rate, which is what a no-show pays.
+- A canceled minute's notice is the number of working days whose staffed hours lie wholly between
+  the cancellation and the start of that minute. So notice goes up as a shift closes, whether or not
+  the reservation had begun. Canceling at 10:00 on Monday gives four days for 08:00 the next Monday,
+  and five from 18:00.
+- A cancellation falls into parts, one for each percent that it meets. Neighboring tiers with the
+  same percent make one part, and so does all the time with no fee.
+- Each part has its own lines, in the bills and in the timeline. They name the notice of its first
+  canceled minute, even if that minute is filled again or in a fault. A reservation's charged lines
+  go part by part, earliest first, with staffed before unstaffed in each.
+- A reservation has at most one "filled again" line and one "paid for by another cancellation" line,
+  over all its parts. "Filled again" comes before the line of its part with no fee, and that line
+  has all of the part's hours, filled or not.
+- Where cancellations overlap, only the one with the highest fee for that minute pays. On a tie the
+  later one pays, and then the one whose reservation id sorts last.
+- A group that cancels because of a fault or an overrun still pays the fee. Only the minutes of the
+  fault or the overrun are free.
+- Records that put two groups in the tunnel at once, or give both the same minute, are refused, with
+  the groups and the time.
 - A group's own reservations or stays may overlap, and so may faults and fan runs. Each minute counts
   once.
 - A cancellation at or after its reservation's end changes nothing.
 - A group that takes back time that it canceled pays for that time as usual, and no fee.
 - A caller who builds `Records` may repeat an id. A tie between such cancellations falls on the group
-  whose name sorts last.
+  whose name sorts last. A group's reservations with one id share their "filled again" line, and
+  their "paid for by another cancellation" line.
 - A canceled minute is "filled again" only if a group holds it or is in the tunnel. If it stands
   empty and another cancellation's fee is charged, it's "paid for by another cancellation".
 - A canceled minute in a fault has no fee.
 - A fan run with nobody in the tunnel isn't charged as running. `--timeline` points it out.
-- Each line is rounded once, and half a cent rounds up.
+- Each line is rounded once, and half a cent rounds up. Rules 6 and 9 are about each minute's price,
+  so each line that's split can add a cent. Two idle minutes at 100.00 an hour cost 3.33, but if the
+  second is canceled at a 100% fee, they're two lines of 1.67.
 - Bills are sorted by group, and a group that owes nothing still gets one. They cover the whole file.
 - Time is billed as it passes, so a day on which the clocks change has 23 or 25 hours. A shift
   belongs to the day on which it opens, and opens and closes when the clocks first reach its times.
