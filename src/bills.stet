@@ -299,11 +299,12 @@ fn use_order(use: Use) -> (Int, Text) {
   }
 }
 
-fn reason_order(reason: Reason) -> (Int, Text) {
+fn reason_order(reason: Reason) -> (Int, Text, Int) {
   match reason {
-    :fault => (0, "")
-    :displaced => (1, "")
-    :canceled_in_time(own) | :filled_again(own) => (2, own.reservation)
-    :other_fee_charged(own) => (3, own.reservation)
+    :fault => (0, "", 0)
+    :displaced => (1, "", 0)
+    :filled_again(id) => (2, id, 0)
+    :canceled_in_time(own) => (2, own.reservation, 1)
+    :other_fee_charged(id) => (3, id, 0)
   }
 }

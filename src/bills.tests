@@ -56,7 +56,7 @@ test "a cancellation is forgiven to the extent that it's filled again" {
 
   late = Cancellation { reservation: "R1", group: "a", at, notice_days: 3, percent: 50 }
   expect charges(a) == [(:canceled(late), true, 360, 300.00), (:canceled(late), false, 120, 10.00)]
-  expect a.waived == [WaivedLine { reason: :filled_again(late), minutes: 240 }]
+  expect a.waived == [WaivedLine { reason: :filled_again("R1"), minutes: 240 }]
   expect b.total == 400.00
 }
 

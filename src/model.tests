@@ -96,9 +96,9 @@ fn lines_at(world: World, shifts: [Shift], canceled: [Canceled], minute: Int) ->
     } else if is_faulty {
       lines.push_unique(Line { group, name: "fault" })
     } else if holder is not none or occupant is not none {
-      lines.push(Line { group, name: "filled {terms}" })
+      lines.push(Line { group, name: "filled {each.booking.id}" })
     } else if has_fee {
-      lines.push(Line { group, name: "outranked {terms}" })
+      lines.push(Line { group, name: "outranked {each.booking.id}" })
     } else {
       name = "fee {terms} {staffing}"
       lines.push(Line { group, name, rate: prices.idle, percent: each.percent })
@@ -170,8 +170,8 @@ fn real_lines(all: [Bill]) -> List<Text> {
         :fault => "fault"
         :displaced => "displaced"
         :canceled_in_time(each) => "in time {terms_of(each)}"
-        :filled_again(each) => "filled {terms_of(each)}"
-        :other_fee_charged(each) => "outranked {terms_of(each)}"
+        :filled_again(id) => "filled {id}"
+        :other_fee_charged(id) => "outranked {id}"
       }
 
       lines.push(describe(bill.group, name, line.minutes, 0, 0))

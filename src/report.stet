@@ -80,9 +80,8 @@ fn reason_label(reason: Reason) -> Text {
     :fault => "Lost to a facility fault"
     :displaced => "Displaced by another group"
     :canceled_in_time(cancellation) => with_notice(cancellation)
-    :filled_again(cancellation) => "Canceled {cancellation.reservation}, filled again"
-    :other_fee_charged(cancellation) =>
-      "Canceled {cancellation.reservation}, paid for by another cancellation"
+    :filled_again(id) => "Canceled {id}, filled again"
+    :other_fee_charged(id) => "Canceled {id}, paid for by another cancellation"
   }
 }
 

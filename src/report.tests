@@ -114,5 +114,5 @@ test "a free cancellation shows its notice, or that another one pays" {
   }
 
   expect reason_label(:canceled_in_time(early)) == "Canceled R1, 1 working day ahead"
-  expect reason_label(:other_fee_charged(early)) == "Canceled R1, paid for by another cancellation"
+  expect reason_label(:other_fee_charged("R1")) == "Canceled R1, paid for by another cancellation"
 }

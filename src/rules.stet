@@ -33,13 +33,14 @@ pub data Scene {
 // What a group pays for. An overrun is any time in the tunnel that the group doesn't hold.
 pub type Use = setup | running | overrun_setup | overrun_running | idle | canceled(Cancellation)
 
-// Why a group doesn't pay for time that it reserved or was in the tunnel for.
+// Why a group doesn't pay for time that it reserved or was in the tunnel for. Each has one line of
+// a bill. The last two hold just a reservation's id, since they don't depend on its fee.
 pub type Reason =
   | fault
   | displaced
   | canceled_in_time(Cancellation)
-  | filled_again(Cancellation)
-  | other_fee_charged(Cancellation)  // Nobody took the time, but another cancellation pays for it.
+  | filled_again(Text)
+  | other_fee_charged(Text)  // Nobody took the time, but another cancellation pays for it.
 
 pub data Charge { group: Text, use: Use }
 pub data Waiver { group: Text, reason: Reason }
@@ -123,12 +124,11 @@ spec fn Scene.bears_out(self, waiver: Waiver) -> Bool {
       and (@occupant == group or @holder == group or @cancellations.any(own => own.group == group))
     :displaced => @holder == group and @occupant is some(other) and other != group
     :canceled_in_time(own) => @cancellations.has(own) and own.group == group and own.percent == 0
-    :filled_again(own) => @cancellations.has(own) and own.group == group and is_taken
-    :other_fee_charged(own) => @cancellations.has(own)
-      and own.group == group
-      and @charge() is some(charge)
+    :filled_again(id) => is_taken
+      and any own in @cancellations { own.reservation == id and own.group == group }
+    :other_fee_charged(id) => @charge() is some(charge)
       and charge.use is :canceled(paid)
-      and paid != own
+      and any own in @cancellations { own.reservation == id and own.group == group and own != paid }
   }
 }
 
@@ -157,9 +157,9 @@ pub fn Scene.waivers(self) -> List<Waiver> {
     } else if @has_fault {
       waivers.add(Waiver { group, reason: :fault })
     } else if @holder is not none or @occupant is not none {
-      waivers.add(Waiver { group, reason: :filled_again(cancellation) })
+      waivers.add(Waiver { group, reason: :filled_again(cancellation.reservation) })
     } else if charged != Use.canceled(cancellation) {
-      waivers.add(Waiver { group, reason: :other_fee_charged(cancellation) })
+      waivers.add(Waiver { group, reason: :other_fee_charged(cancellation.reservation) })
     }
   }
 

@@ -33,7 +33,7 @@ test "a canceled minute is charged only if nobody takes it" {
 
   taken = each(Scene { ..empty, holder: "b" }, Scene { ..empty, occupant: "b" })
   expect taken.charge()?.group == "b"
-  expect taken.waivers() == let_off("a", :filled_again(late))
+  expect taken.waivers() == let_off("a", :filled_again("a-1"))
 }
 
 test "canceling in time is free" {
@@ -50,5 +50,5 @@ test "of two cancellations, the higher fee pays, then the later, then the last i
   )
   scene = Scene { cancellations: if each(false, true) { [payer, other] } else { [other, payer] } }
   expect scene.charge() == pays(payer.group, :canceled(payer))
-  expect scene.waivers() == let_off(other.group, :other_fee_charged(other))
+  expect scene.waivers() == let_off(other.group, :other_fee_charged(other.reservation))
 }
