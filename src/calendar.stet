@@ -1,7 +1,7 @@
 // The facility's working days and staffed hours, on its local clocks.
 import time
 import zone
-import ./spans { Minute, Span }
+import ./spans { Minute, Span, first_minute }
 
 pub type Weekday = mon | tue | wed | thu | fri | sat | sun
 
@@ -90,28 +90,42 @@ pub fn Calendar.staffed(self, period: Span) -> List<Span> {
   found
 }
 
-// Counts the working days whose whole shift lies between a cancellation and the start of its
-// reservation.
-pub fn Calendar.notice_days(self, canceled_at: Minute, start: Minute) -> Size {
-  claim result == @days_between(canceled_at, start)
+// Counts the working days whose whole shift lies between a cancellation and the start of a minute.
+pub fn Calendar.notice_days(self, canceled_at: Minute, minute: Minute) -> Size {
+  claim result == @days_between(canceled_at, minute)
 
-  if canceled_at >= start { return 0 }
-  var days = 0
-  (first, end) = days_around(Span { from: canceled_at, to: start })
+  @notice_steps(canceled_at, minute).size
+}
+
+// Returns the minutes, in order and up to `until`, at which a cancellation gains a day of notice.
+// Each is the close of a shift that hadn't opened before the cancellation.
+pub fn Calendar.notice_steps(self, canceled_at: Minute, until: Minute) -> List<Minute> {
+  claim result.is_sorted() and every step in result { step <= until }
+  claim every minute in first_minute..=until {
+    result.count(step => step <= minute) == @days_between(canceled_at, minute)
+  }
+
+  var steps = List<Minute>()
+  if canceled_at >= until { return steps }
+  (first, end) = days_around(Span { from: canceled_at, to: until })
   for day in first..end {
-    invariant days
-      == range_list(first_day, day).count(done => @is_between(done, canceled_at, start))
+    invariant every step in steps { step <= until }
+    invariant every minute in first_minute..=until {
+      steps.count(step => step <= minute)
+        == range_list(first_day, day).count(done => @is_between(done, canceled_at, minute))
+    }
 
     if not @is_working_day(day) { continue }
     opens = @opens_on(day)
-    if opens < canceled_at or opens >= start { continue }
-    if opens < @closes_on(day) <= start { days += 1 }  // A clock change can skip a whole shift.
+    if opens < canceled_at or opens >= until { continue }
+    closes = @closes_on(day)
+    if opens < closes <= until { steps.push(closes) }  // A clock change can skip a whole shift.
   }
 
   // The days after the last one add nothing.
-  prove every day in range_list(end, end_day) { not @is_between(day, canceled_at, start) }
+  prove every day in range_list(end, end_day) { not @is_between(day, canceled_at, until) }
   prove range_list(first_day, end_day) == range_list(first_day, end) + range_list(end, end_day)
-  days
+  steps.sorted()
 }
 
 pub proof fn canceling_earlier_gives_no_less_notice(

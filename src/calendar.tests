@@ -52,6 +52,12 @@ test "notice counts only whole working days" {
   expect office().notice_days(march(25, 7), march(29, 8)) == 1
 }
 
+test "notice goes up as each whole shift closes" {
+  expect office().notice_steps(march(24, 9), march(30, 18))
+    == [march(25, 18), march(29, 18), march(30, 18)]
+  expect office().notice_steps(march(24, 8), march(25, 18) - 1) == [march(24, 18)]
+}
+
 test "canceling at or after the start gives no notice" {
   expect office().notice_days(march(each(1, 9), 8), march(1, 8)) == 0
 }

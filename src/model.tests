@@ -254,6 +254,8 @@ test "the calendar matches the model in short periods around a clock change" (se
         == touched.map(shift => Span { from: max(from, shift.first), to: min(to, shift.last + 1) })
       expect calendar.notice_days(from, to)
         == shifts.count(shift => from <= shift.first and shift.last < to)
+      expect calendar.notice_steps(from, to).map(step => step - 1)
+        == shifts.filter(shift => from <= shift.first and shift.last < to).map(shift => shift.last)
     }
   }
 }
