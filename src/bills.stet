@@ -288,14 +288,14 @@ fn Bill.in_order(self) -> Bill {
   }
 }
 
-fn use_order(use: Use) -> (Int, Text) {
+fn use_order(use: Use) -> (Int, Text, Int) {
   match use {
-    :setup => (0, "")
-    :running => (1, "")
-    :idle => (2, "")
-    :overrun_setup => (3, "")
-    :overrun_running => (4, "")
-    :canceled(cancellation) => (5, cancellation.reservation)
+    :setup => (0, "", 0)
+    :running => (1, "", 0)
+    :idle => (2, "", 0)
+    :overrun_setup => (3, "", 0)
+    :overrun_running => (4, "", 0)
+    :canceled(part) => (5, part.reservation, part.notice_days)  // A later part has more notice.
   }
 }
 

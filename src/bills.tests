@@ -61,11 +61,11 @@ test "a cancellation is forgiven to the extent that it's filled again" {
 }
 
 test "time that two groups canceled, and nobody took, isn't called filled again" {
-  weeks = Span { from: march(2, 8), to: march(19, 18) }
+  days = Span { from: march(15, 8), to: march(16, 18) }
   [a, b] = of(Records {
     ..empty(),
     reservations: [
-      Reservation { id: "R1", group: "a", span: weeks, canceled_at: march(1, 12) },
+      Reservation { id: "R1", group: "a", span: days, canceled_at: march(12, 12) },
       Reservation { id: "R2", group: "b", span: hours(15, 8, 18), canceled_at: march(10, 7) },
     ],
   }) else panic("two groups have two bills")
@@ -73,6 +73,19 @@ test "time that two groups canceled, and nobody took, isn't called filled again"
   expect a.waived.is_empty() and b.total == 0.00
   expect b.waived.map(line => line.minutes) == [600]
   expect b.waived[0].reason is :other_fee_charged(_)
+}
+
+test "all the parts of a cancellation share one line for time that another one pays for" {
+  week = Span { from: march(8, 8), to: march(12, 18) }
+  [a, _] = of(Records {
+    ..empty(),
+    reservations: [
+      Reservation { id: "R1", group: "a", span: week, canceled_at: march(5, 12) },
+      Reservation { id: "R2", group: "b", span: week, canceled_at: march(8, 8) },
+    ],
+  }) else panic("two groups have two bills")
+
+  expect a.waived == [WaivedLine { reason: :other_fee_charged("R1"), minutes: week.minutes() }]
 }
 
 // A file with a repeated id is refused, but a caller can build such records.

@@ -115,10 +115,11 @@ proof fn fee_is_no_higher(
 
   (was, now) = (later.reservations[index], earlier.reservations[index])
   if is_given_up(was, minute) and was.canceled_at is some(then) and now.canceled_at is some(at) {
-    (old_terms, new_terms) = (terms_of(later, was, then), terms_of(later, now, at))
+    (old_terms, new_terms) =
+      (terms_of(later, was, then, minute), terms_of(earlier, now, at, minute))
 
     // The later cancellation has no more notice, so its fee is no lower.
-    calendar.canceling_earlier_gives_no_less_notice(later.calendar, at, then, was.span.from)
+    calendar.canceling_earlier_gives_no_less_notice(later.calendar, at, then, minute)
     prove outranks(old_terms, new_terms)  // If the fees are the same, the later one pays.
 
     // So the group paid for this minute anyway, by that cancellation or by another of its own.
@@ -127,8 +128,14 @@ proof fn fee_is_no_higher(
   }
 }
 
-spec fn terms_of(records: Records, reservation: Reservation, at: spans.Minute) -> Cancellation {
-  notice_days = records.calendar.days_between(at, reservation.span.from)
-  percent = records.tariff.fee_percent(notice_days)
+spec fn terms_of(
+  records: Records,
+  reservation: Reservation,
+  at: spans.Minute,
+  minute: Int,
+) -> Cancellation {
+  notice_days =
+    records.calendar.days_between(at, promises.part_start(records, reservation, at, minute))
+  percent = promises.fee_for(records, at, minute)
   Cancellation { reservation: reservation.id, group: reservation.group, at, notice_days, percent }
 }

@@ -11,7 +11,8 @@ import ./worlds { Event, Place, World, day, draw_careless_world, draw_world }
 // A line of a group's bill. A free one has no rate.
 data Line { group: Text, name: Text, rate: Int = 0, percent: Int = 100 }
 
-data Canceled { booking: Event, notice: Int, percent: Int }
+// The minutes of a canceled booking that have one fee, and the notice of the first.
+data Part { booking: Event, first: Int, last: Int, notice: Int, percent: Int }
 
 // The first and last minutes of a day's staffed hours.
 data Shift { first: Int, last: Int }
@@ -37,23 +38,34 @@ fn shifts_of(world: World) -> List<Shift> {
   shifts.values()
 }
 
-// Returns the canceled bookings, each before any that it would pay in place of.
-fn cancellations(world: World, shifts: [Shift]) -> List<Canceled> {
-  found = world.bookings.filter_map(booking => {
-    at = try booking.canceled_at
-    days = shifts.count(shift => at <= shift.first and shift.last < booking.from)
-    tier =
-      world.tiers.sorted_by(each => each.notice_under).first_where(each => days < each.notice_under)
-    Canceled { booking, notice: days, percent: tier?.percent else 0 }
-  })
+// Gives each canceled minute its own notice, and gathers those with the same fee.
+fn parts_of(world: World, shifts: [Shift], booking: Event) -> List<Part> {
+  at = booking.canceled_at else return []
+  tiers = world.tiers.sorted_by(each => each.notice_under)
+  var parts = Map<Int, Part>()
+  for minute in max(at, booking.from)..booking.to {
+    notice = shifts.count(shift => at <= shift.first and shift.last < minute)
+    percent = tiers.first_where(each => notice < each.notice_under)?.percent else 0
+    if not parts.has(percent) {
+      parts[percent] = Part { booking, first: minute, last: minute, notice, percent }
+    }
 
-  found
+    if edit parts.get(percent) is some(part) { part.last = minute }
+  }
+
+  parts.values()
+}
+
+// Returns the parts of the canceled bookings, each before any that it would pay in place of.
+fn cancellations(world: World, shifts: [Shift]) -> List<Part> {
+  world.bookings
+    .flat_map(booking => parts_of(world, shifts, booking))
     .sorted_by(each => (each.percent, each.booking.canceled_at else 0, each.booking.id))
     .reversed()
 }
 
 // Returns each line that gets this minute.
-fn lines_at(world: World, shifts: [Shift], canceled: [Canceled], minute: Int) -> List<Line> {
+fn lines_at(world: World, shifts: [Shift], canceled: [Part], minute: Int) -> List<Line> {
   (prices, staffing) = if shifts.any(shift => shift.first <= minute <= shift.last) {
     (world.staffed, "staffed")
   } else {
@@ -88,7 +100,7 @@ fn lines_at(world: World, shifts: [Shift], canceled: [Canceled], minute: Int) ->
 
   var has_fee = false
   for each in canceled {
-    if not each.booking.covers(minute) or each.booking.is_live(minute) { continue }
+    if minute < each.first or minute > each.last { continue }
     group = each.booking.group
     terms = "{each.booking.id}, {each.notice} days, {each.percent}%"
     if each.percent == 0 {
@@ -222,6 +234,16 @@ test "the drawn worlds have every kind of line, and half a cent to round" {
   expect has_half_cent
 }
 
+test "the drawn worlds have cancellations with two fees, and with a fee and a free part" {
+  fees = List.filled_by(50, seed => draw_world(u64(seed))).flat_map(world => {
+    shifts = shifts_of(world)
+    world.bookings.map(booking => parts_of(world, shifts, booking).map(part => part.percent))
+  })
+
+  expect fees.any(percents => percents.count(percent => percent > 0) > 1)
+  expect fees.any(percents => percents.size > 1 and percents.has(0))
+}
+
 test "the drawn worlds have night shifts, round-the-clock shifts and every place" {
   all = List.filled_by(50, seed => draw_world(u64(seed)))
   expect all.any(world => world.staffing.closes < world.staffing.opens)
@@ -257,6 +279,17 @@ test "the calendar matches the model in short periods around a clock change" (se
       expect calendar.notice_steps(from, to).map(step => step - 1)
         == shifts.filter(shift => from <= shift.first and shift.last < to).map(shift => shift.last)
     }
+  }
+}
+
+test "a reservation's charged lines go part by part, with staffed first in each" (seed: u64) {
+  for bill in bills.of(draw_world(seed).records()) {
+    places = bill.charged.filter_map(line => {
+      :canceled(part) = line.use else return none
+      (part.reservation, -part.percent, not line.is_staffed)
+    })
+
+    expect places.is_sorted()
   }
 }
 

@@ -3,7 +3,7 @@
 import ./records { Records, Reservation }
 import ./rules { Cancellation, Charge, Item, outranks }
 import ./spans { first_minute, last_minute }
-import ./tariff { Tariff }
+import ./tariff { Percent, Tariff }
 import ./timeline { Clash }
 
 pub spec fn is_faulty(records: Records, minute: Int) -> Bool {
@@ -58,18 +58,41 @@ pub spec fn has_clash(records: Records, clash: Clash) -> Bool {
   }
 }
 
-// Whether these are the reservation's own time of canceling, days of notice and fee.
-pub spec fn are_terms_of(records: Records, reservation: Reservation, terms: Cancellation) -> Bool {
+// The fee for a minute that was canceled at `at`, by the minute's own notice.
+pub spec fn fee_for(records: Records, at: Int, minute: Int) -> Percent {
+  records.tariff.fee_percent(records.calendar.days_between(at, minute))
+}
+
+// The first minute of a part: the run of a reservation's canceled minutes with the same fee.
+pub spec fn part_start(records: Records, reservation: Reservation, at: Int, minute: Int) -> Int {
+  opaque
+
+  decreases minute - reservation.span.from
+
+  is_same_part = is_given_up(reservation, minute - 1)
+    and fee_for(records, at, minute - 1) == fee_for(records, at, minute)
+  if is_same_part { part_start(records, reservation, at, minute - 1) } else { minute }
+}
+
+// Whether these are the reservation's own time of canceling, the minute's fee and its part's
+// notice.
+pub spec fn are_terms_of(
+  records: Records,
+  reservation: Reservation,
+  terms: Cancellation,
+  minute: Int,
+) -> Bool {
+  start = part_start(records, reservation, terms.at, minute)
   terms.reservation == reservation.id
     and terms.group == reservation.group
     and reservation.canceled_at == terms.at
-    and terms.notice_days == records.calendar.days_between(terms.at, reservation.span.from)
-    and terms.percent == records.tariff.fee_percent(terms.notice_days)
+    and terms.notice_days == records.calendar.days_between(terms.at, start)
+    and terms.percent == fee_for(records, terms.at, minute)
 }
 
 pub spec fn is_canceled(records: Records, terms: Cancellation, minute: Int) -> Bool {
   any reservation in records.reservations {
-    is_given_up(reservation, minute) and are_terms_of(records, reservation, terms)
+    is_given_up(reservation, minute) and are_terms_of(records, reservation, terms, minute)
   }
 }
 
@@ -204,11 +227,10 @@ pub spec fn charges_taken_time(records: Records, charge: Charge?, minute: Int) -
 pub spec fn charges_canceled_time(records: Records, charge: Charge?, minute: Int) -> Bool {
   every reservation in records.reservations {
     if is_given_up(reservation, minute) and reservation.canceled_at is some(at) {
-      notice = records.calendar.days_between(at, reservation.span.from)
       share = if charge is some(paid) { percent_owed(paid) } else { 0 }
       is_taken(records, minute)
         or is_faulty(records, minute)
-        or share >= records.tariff.fee_percent(notice)
+        or share >= fee_for(records, at, minute)
     }
   }
 }

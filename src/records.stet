@@ -192,7 +192,7 @@ fn Records.canceled_marks(self) -> List<Mark> {
     }
   }
 
-  @reservations.filter_map(reservation => @given_up(reservation))
+  @reservations.flat_map(reservation => @given_up(reservation))
 }
 
 fn Records.staffing(self, recorded: [Mark]) -> List<Mark> {
@@ -216,27 +216,51 @@ fn Reservation.held(self) -> Mark? {
   Mark { span: try @span.part(@span.from, @canceled_at else @span.to), fact: :held(@group) }
 }
 
-fn Records.given_up(self, reservation: Reservation) -> Mark? {
-  claim if result is some(mark) {
-    mark.fact is :canceled(terms) and promises.are_terms_of(self, reservation, terms)
+// Returns a mark for each part of a cancellation, which is all of its minutes with one fee.
+fn Records.given_up(self, reservation: Reservation) -> List<Mark> {
+  claim every mark in result { mark.fact is :canceled(_) }
+  claim every minute: Int {
+    every terms: Cancellation {
+      is_marked(result, :canceled(terms), minute)
+        == (promises.is_given_up(reservation, minute)
+          and promises.are_terms_of(self, reservation, terms, minute))
+    }
   }
 
   claim every minute: Int {
-    (result is some(mark) and mark.span.has(minute)) == promises.is_given_up(reservation, minute)
+    if promises.is_given_up(reservation, minute) { is_covered(result, minute) }
   }
 
-  at = try reservation.canceled_at
-  span = try reservation.span.part(at, reservation.span.to)
-  notice_days = @calendar.notice_days(at, reservation.span.from)
-  cancellation = Cancellation {
-    reservation: reservation.id,
-    group: reservation.group,
-    at,
-    notice_days,
-    percent: @tariff.fee_percent(notice_days),
+  at = reservation.canceled_at else return []
+  span = reservation.span.part(at, reservation.span.to) else return []
+  steps = @calendar.notice_steps(at, span.to)
+  var parts = List<Mark>(), from = span.from
+  while from < span.to {
+    notice_days = steps.count(step => step <= from)
+    to = fee_falls_at(@tariff, steps, notice_days) else span.to
+    cancellation = Cancellation {
+      reservation: reservation.id,
+      group: reservation.group,
+      at,
+      notice_days,
+      percent: @tariff.fee_percent(notice_days),
+    }
+
+    parts.push(Mark { span: Span { from, to }, fact: :canceled(cancellation) })
+    from = to
   }
 
-  Mark { span, fact: :canceled(cancellation) }
+  parts
+}
+
+// Returns the first of a cancellation's steps of notice that has a lower fee than `notice_days`.
+fn fee_falls_at(tariff: Tariff, steps: [Minute], notice_days: Size) -> Minute? {
+  percent = tariff.fee_percent(notice_days)
+  for days in notice_days..steps.size {
+    if tariff.fee_percent(days + 1) < percent { return steps[days] }
+  }
+
+  none
 }
 
 fn period_of(marks: [Mark]) -> Span? {

@@ -2,6 +2,8 @@
 import ./spans { Minute }
 import ./tariff { Percent, Rate, Rates }
 
+// The terms of one part of a cancellation, which is all of its minutes with one fee. The notice is
+// that of the part's first minute.
 pub data Cancellation {
   reservation: Text,
   group: Text,

@@ -56,7 +56,9 @@ def a_thousand_cancellations_of_the_same_time():
     found = totals(
         reservations=[span(h, h + 1000, id=f"r{h}", group="a", canceled_at=at(h)) for h in range(1000)]
     )
-    assert found == [f"{1999 * 5}.00"], found
+    # The last is canceled on Sunday 11 February, and has five days of notice when Friday's shift closes.
+    charged_hours = (datetime(2001, 2, 16, 18) - START) // timedelta(hours=1)
+    assert found == [f"{charged_hours * 5}.00"], found
 
 
 a_century_of_busy_days()

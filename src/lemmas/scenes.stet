@@ -59,21 +59,21 @@ proof fn scene_is_recorded(records: Records, marks: [Mark], scene: Scene, minute
 proof fn has_terms(records: Records, reservation: Reservation, minute: Int) {
   require records.reservations.has(reservation), promises.is_given_up(reservation, minute)
   claim any terms: Cancellation {
-    promises.are_terms_of(records, reservation, terms)
+    promises.are_terms_of(records, reservation, terms, minute)
       and promises.is_canceled(records, terms, minute)
   }
 
   if reservation.canceled_at is some(at) {
-    notice_days = records.calendar.days_between(at, reservation.span.from)
+    start = promises.part_start(records, reservation, at, minute)
     terms = Cancellation {
       reservation: reservation.id,
       group: reservation.group,
       at,
-      notice_days,
-      percent: records.tariff.fee_percent(notice_days),
+      notice_days: records.calendar.days_between(at, start),
+      percent: promises.fee_for(records, at, minute),
     }
 
-    prove promises.are_terms_of(records, reservation, terms)
+    prove promises.are_terms_of(records, reservation, terms, minute)
       and promises.is_canceled(records, terms, minute)
   }
 }
@@ -86,7 +86,7 @@ proof fn charge_is_fair(records: Records, marks: [Mark], scene: Scene, minute: I
   scene_is_recorded(records, marks, scene, minute)
   prove every each in records.reservations {
     if promises.is_given_up(each, minute) {
-      any terms in scene.cancellations { promises.are_terms_of(records, each, terms) }
+      any terms in scene.cancellations { promises.are_terms_of(records, each, terms, minute) }
     }
   } by {
     has_terms(records, each, minute)
