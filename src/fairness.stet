@@ -134,8 +134,10 @@ spec fn terms_of(
   at: spans.Minute,
   minute: Int,
 ) -> Cancellation {
-  notice_days =
-    records.calendar.days_between(at, promises.part_start(records, reservation, at, minute))
+  notice_days = records.calendar.days_between(
+    at,
+    promises.part_start(records, at, max(at, reservation.span.from), minute),
+  )
   percent = promises.fee_for(records, at, minute)
   Cancellation { reservation: reservation.id, group: reservation.group, at, notice_days, percent }
 }

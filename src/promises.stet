@@ -63,15 +63,18 @@ pub spec fn fee_for(records: Records, at: Int, minute: Int) -> Percent {
   records.tariff.fee_percent(records.calendar.days_between(at, minute))
 }
 
-// The first minute of a part: the run of a reservation's canceled minutes with the same fee.
-pub spec fn part_start(records: Records, reservation: Reservation, at: Int, minute: Int) -> Int {
+// The start of a minute's part: the run of minutes with its fee, going back no further than
+// `first`.
+pub spec fn part_start(records: Records, at: Int, first: Int, minute: Int) -> Int {
   opaque
 
-  decreases minute - reservation.span.from
+  decreases minute - first
 
-  is_same_part = is_given_up(reservation, minute - 1)
-    and fee_for(records, at, minute - 1) == fee_for(records, at, minute)
-  if is_same_part { part_start(records, reservation, at, minute - 1) } else { minute }
+  if minute > first and fee_for(records, at, minute - 1) == fee_for(records, at, minute) {
+    part_start(records, at, first, minute - 1)
+  } else {
+    minute
+  }
 }
 
 // Whether these are the reservation's own time of canceling, the minute's fee and its part's
@@ -82,7 +85,7 @@ pub spec fn are_terms_of(
   terms: Cancellation,
   minute: Int,
 ) -> Bool {
-  start = part_start(records, reservation, terms.at, minute)
+  start = part_start(records, terms.at, max(terms.at, reservation.span.from), minute)
   terms.reservation == reservation.id
     and terms.group == reservation.group
     and reservation.canceled_at == terms.at

@@ -1,5 +1,5 @@
 // What the facility manager recorded, and the timeline that follows from it.
-part lemmas/scenes
+part lemmas/parts, lemmas/scenes
 
 import ./calendar { Calendar }
 import ./promises
@@ -236,6 +236,11 @@ fn Records.given_up(self, reservation: Reservation) -> List<Mark> {
   steps = @calendar.notice_steps(at, span.to)
   var parts = List<Mark>(), from = span.from
   while from < span.to {
+    invariant span.from <= from <= span.to
+    invariant from == span.to or promises.part_start(self, at, span.from, from) == from
+    invariant every mark in parts { is_part(self, reservation, mark) }
+    invariant every minute in span.from..from { is_covered(parts, minute) }
+
     notice_days = steps.count(step => step <= from)
     to = fee_falls_at(@tariff, steps, notice_days) else span.to
     cancellation = Cancellation {
@@ -246,6 +251,10 @@ fn Records.given_up(self, reservation: Reservation) -> List<Mark> {
       percent: @tariff.fee_percent(notice_days),
     }
 
+    prove from < to <= span.to
+    prove every minute in from..to { promises.fee_for(self, at, minute) == cancellation.percent }
+    prove to == span.to or promises.fee_for(self, at, to) < cancellation.percent
+    proof one_fee_is_one_part(self, at, span.from, from, to)
     parts.push(Mark { span: Span { from, to }, fact: :canceled(cancellation) })
     from = to
   }
@@ -255,9 +264,28 @@ fn Records.given_up(self, reservation: Reservation) -> List<Mark> {
 
 // Returns the first of a cancellation's steps of notice that has a lower fee than `notice_days`.
 fn fee_falls_at(tariff: Tariff, steps: [Minute], notice_days: Size) -> Minute? {
+  proved require steps.is_sorted()
+  claim if result is some(step) { steps.has(step) }
+
+  // The fee is lower from there on, and at no minute before.
+  claim every minute: Int {
+    (tariff.fee_percent(steps.count(step => step <= minute)) < tariff.fee_percent(notice_days))
+      == (result is some(step) and step <= minute)
+  }
+
   percent = tariff.fee_percent(notice_days)
   for days in notice_days..steps.size {
-    if tariff.fee_percent(days + 1) < percent { return steps[days] }
+    invariant tariff.fee_percent(days) >= percent
+
+    if tariff.fee_percent(days + 1) < percent {
+      prove every minute: Int {
+        (steps.count(step => step <= minute) > days) == (steps[days] <= minute)
+      } by {
+        count_passes_step(steps, days, minute)
+      }
+
+      return steps[days]
+    }
   }
 
   none

@@ -64,7 +64,7 @@ proof fn has_terms(records: Records, reservation: Reservation, minute: Int) {
   }
 
   if reservation.canceled_at is some(at) {
-    start = promises.part_start(records, reservation, at, minute)
+    start = promises.part_start(records, at, max(at, reservation.span.from), minute)
     terms = Cancellation {
       reservation: reservation.id,
       group: reservation.group,
