@@ -1,13 +1,16 @@
 // Harms that can't follow from `promises.owes`, which is the rule that the bills are proved to
 // keep. Nothing here runs.
+part lemmas/bookings
+
 import ./calendar
 import ./promises {
-  are_terms_of, is_canceled, is_given_up, is_held, is_taken, occupies, owes, owes_fee,
+  are_terms_of, fee_for, is_canceled, is_given_up, is_held, is_taken, occupies, owes, owes_fee,
+  part_start,
 }
 import ./records { Records, Reservation }
 import ./rules { Cancellation, Charge, Item, outranks }
 import ./tariff
-import ./spans
+import ./spans { Minute }
 
 pub proof fn no_minute_is_owed_twice(records: Records, a: Charge, b: Charge, minute: Int) {
   require promises.is_undisputed(records, minute),
@@ -131,13 +134,83 @@ proof fn fee_is_no_higher(
 spec fn terms_of(
   records: Records,
   reservation: Reservation,
-  at: spans.Minute,
+  at: Minute,
   minute: Int,
 ) -> Cancellation {
   notice_days = records.calendar.days_between(
     at,
-    promises.part_start(records, at, max(at, reservation.span.from), minute),
+    part_start(records, at, max(at, reservation.span.from), minute),
   )
-  percent = promises.fee_for(records, at, minute)
+  percent = fee_for(records, at, minute)
   Cancellation { reservation: reservation.id, group: reservation.group, at, notice_days, percent }
+}
+
+// However reservations divide a group's time, and whatever their ids, a minute has the same fee.
+// It can fall on another group only if that one canceled the minute at the very same time.
+pub proof fn splitting_never_changes_a_fee(
+  one: Records,
+  other: Records,
+  terms: Cancellation,
+  minute: Int,
+) {
+  require books_alike(one, other, minute), owes_fee(one, terms, minute)
+  claim any paid: Cancellation {
+    owes_fee(other, paid, minute)
+      and paid.percent == terms.percent
+      and is_booked(one, paid.group, terms.at, minute)
+  }
+
+  is_canceled_alike(one, other, terms, minute)
+  has_dearest(other, minute)
+  prove every reservation in other.reservations {
+    if is_held(reservation, minute) {
+      is_booked(one, reservation.group, reservation.canceled_at, minute)
+    }
+  }
+
+  prove not is_taken(other, minute)
+  if dearest_of(other, minute) is some(paid) {
+    is_canceled_alike(other, one, paid, minute)
+    prove paid.percent == terms.percent and paid.at == terms.at
+    prove owes_fee(other, paid, minute) and is_booked(one, paid.group, terms.at, minute)
+  }
+}
+
+// Waiting longer for a canceled minute is more notice, so it never means a higher fee.
+pub proof fn later_minutes_never_cost_more(records: Records, at: Int, sooner: Int, later: Int) {
+  require sooner <= later
+  claim fee_for(records, at, later) <= fee_for(records, at, sooner)
+
+  calendar.later_minutes_have_no_less_notice(records.calendar, at, sooner, later)
+}
+
+// All of a cancellation's minutes with one fee are in one part, and so share their lines.
+pub proof fn a_fee_has_one_part(records: Records, at: Int, first: Int, sooner: Int, later: Int) {
+  require first <= sooner <= later, fee_for(records, at, sooner) == fee_for(records, at, later)
+  decreases later - sooner
+  claim part_start(records, at, first, sooner) == part_start(records, at, first, later)
+
+  if sooner < later {
+    later_minutes_never_cost_more(records, at, sooner, later - 1)
+    later_minutes_never_cost_more(records, at, later - 1, later)
+    a_fee_has_one_part(records, at, first, sooner, later - 1)
+  }
+}
+
+pub spec fn is_booked(records: Records, group: Text, canceled_at: Minute?, minute: Int) -> Bool {
+  any each in records.reservations {
+    each.group == group and each.canceled_at == canceled_at and each.span.has(minute)
+  }
+}
+
+// Whether only the reservations differ, and the same groups booked a minute in both, and canceled
+// it at the same times.
+pub spec fn books_alike(one: Records, other: Records, minute: Int) -> Bool {
+  identical(other, Records { ..one, reservations: other.reservations })
+    and (every each in one.reservations {
+      if each.span.has(minute) { is_booked(other, each.group, each.canceled_at, minute) }
+    })
+    and (every each in other.reservations {
+      if each.span.has(minute) { is_booked(one, each.group, each.canceled_at, minute) }
+    })
 }

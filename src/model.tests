@@ -334,3 +334,22 @@ test "canceling earlier never adds to a bill, before rounding" (seed: u64, minut
       <= cost_before_rounding(world, booking.group)
   }
 }
+
+// The pieces' ids sort as the whole one's did, so that ties fall the same way.
+test "booking the same time in pieces changes no bill, before rounding" (seed: u64, size: u16) {
+  world = draw_world(seed)
+  length = each(day, 60 + Int(size) % day)
+  var pieces = World { ..world, bookings: [] }
+  for booking in world.bookings {
+    var from = booking.from
+    while from < booking.to {
+      to = min(from + length, booking.to)
+      pieces.bookings.push(Event { ..booking, id: "{booking.id}/{from}", from, to })
+      from = to
+    }
+  }
+
+  for booking in world.bookings {
+    expect cost_before_rounding(pieces, booking.group) == cost_before_rounding(world, booking.group)
+  }
+}
