@@ -138,16 +138,6 @@ pub proof fn canceling_earlier_gives_no_less_notice(
   claim calendar.days_between(later, start) <= calendar.days_between(earlier, start)
 }
 
-pub proof fn later_minutes_have_no_less_notice(
-  calendar: Calendar,
-  at: Int,
-  sooner: Int,
-  later: Int,
-) {
-  require sooner <= later
-  claim calendar.days_between(at, sooner) <= calendar.days_between(at, later)
-}
-
 // Returns the first day whose shift may touch `period`, and the day after the last. The local dates
 // at the period's ends wouldn't do, since clocks can go back to an earlier date.
 fn days_around(period: Span) -> (Day, Day) {

@@ -162,26 +162,14 @@ pub proof fn splitting_never_changes_a_fee(
 
   is_canceled_alike(one, other, terms, minute)
   has_dearest(other, minute)
-  prove every reservation in other.reservations {
-    if is_held(reservation, minute) {
-      is_booked(one, reservation.group, reservation.canceled_at, minute)
-    }
-  }
-
   prove not is_taken(other, minute)
-  if dearest_of(other, minute) is some(paid) {
-    is_canceled_alike(other, one, paid, minute)
-    prove paid.percent == terms.percent and paid.at == terms.at
-    prove owes_fee(other, paid, minute) and is_booked(one, paid.group, terms.at, minute)
-  }
+  if dearest_of(other, minute) is some(paid) { is_canceled_alike(other, one, paid, minute) }
 }
 
 // Waiting longer for a canceled minute is more notice, so it never means a higher fee.
 pub proof fn later_minutes_never_cost_more(records: Records, at: Int, sooner: Int, later: Int) {
   require sooner <= later
   claim fee_for(records, at, later) <= fee_for(records, at, sooner)
-
-  calendar.later_minutes_have_no_less_notice(records.calendar, at, sooner, later)
 }
 
 // All of a cancellation's minutes with one fee are in one part, and so share their lines.
@@ -190,11 +178,7 @@ pub proof fn a_fee_has_one_part(records: Records, at: Int, first: Int, sooner: I
   decreases later - sooner
   claim part_start(records, at, first, sooner) == part_start(records, at, first, later)
 
-  if sooner < later {
-    later_minutes_never_cost_more(records, at, sooner, later - 1)
-    later_minutes_never_cost_more(records, at, later - 1, later)
-    a_fee_has_one_part(records, at, first, sooner, later - 1)
-  }
+  if sooner < later { a_fee_has_one_part(records, at, first, sooner, later - 1) }
 }
 
 pub spec fn is_booked(records: Records, group: Text, canceled_at: Minute?, minute: Int) -> Bool {

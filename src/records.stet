@@ -251,9 +251,6 @@ fn Records.given_up(self, reservation: Reservation) -> List<Mark> {
       percent: @tariff.fee_percent(notice_days),
     }
 
-    prove from < to <= span.to
-    prove every minute in from..to { promises.fee_for(self, at, minute) == cancellation.percent }
-    prove to == span.to or promises.fee_for(self, at, to) < cancellation.percent
     proof one_fee_is_one_part(self, at, span.from, from, to)
     parts.push(Mark { span: Span { from, to }, fact: :canceled(cancellation) })
     from = to

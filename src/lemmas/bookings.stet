@@ -8,7 +8,6 @@ proof fn is_canceled_alike(one: Records, other: Records, terms: Cancellation, mi
     is_canceled(other, same, minute) and same.at == terms.at and same.percent == terms.percent
   }
 
-  prove is_booked(other, terms.group, terms.at, minute)
   prove every each in other.reservations {
     if each.canceled_at == terms.at and each.span.has(minute) {
       is_canceled(other, terms_of(other, each, terms.at, minute), minute)
@@ -36,9 +35,5 @@ proof fn has_dearest(records: Records, minute: Int) {
     if is_canceled(records, terms, minute) {
       dearest_of(records, minute) is some(paid) and (terms == paid or outranks(paid, terms))
     }
-  }
-
-  prove every terms: Cancellation {
-    all_terms(records, minute).has(terms) == is_canceled(records, terms, minute)
   }
 }

@@ -14,13 +14,7 @@ proof fn count_passes_step(steps: [Minute], days: Int, minute: Int) {
   require steps.is_sorted(), 0 <= days < steps.size
   claim (steps.count(step => step <= minute) > days) == (steps[days] <= minute)
 
-  prove steps == steps[..days] + [steps[days]] + steps[days + 1..]
-
-  if steps[days] <= minute {
-    prove steps[..days].count(step => step <= minute) == days
-  } else {
-    prove steps[days + 1..].count(step => step <= minute) == 0
-  }
+  if steps[days] <= minute { prove steps[..days].count(step => step <= minute) == days }
 }
 
 proof fn one_fee_is_one_part(records: Records, at: Int, first: Int, from: Int, to: Int) {
