@@ -44,13 +44,13 @@
   fault or the overrun are free.
 - Records that put two groups in the tunnel at once, or give both the same minute, are refused, with
   the groups and the time.
-- A group's own reservations or stays may overlap, and so may faults and fan runs. Each minute counts
-  once.
+- A group's own reservations or stays may overlap, and so may faults and fan runs. Each minute
+  counts once.
 - A cancellation at or after its reservation's end changes nothing.
 - A group that takes back time that it canceled pays for that time as usual, and no fee.
-- A caller who builds `Records` may repeat an id. A tie between such cancellations falls on the group
-  whose name sorts last. A group's reservations with one id share their "filled again" line, and
-  their "paid for by another cancellation" line.
+- A caller who builds `Records` may repeat an id. A tie between such cancellations falls on the
+  group whose name sorts last. A group's reservations with one id share their "filled again" line,
+  and their "paid for by another cancellation" line.
 - A canceled minute is "filled again" only if a group holds it or is in the tunnel. If it stands
   empty and another cancellation's fee is charged, it's "paid for by another cancellation".
 - A canceled minute in a fault has no fee.
@@ -58,7 +58,8 @@
 - Each line is rounded once, and half a cent rounds up. Rules 6 and 9 are about each minute's price,
   so each line that's split can add a cent. Two idle minutes at 100.00 an hour cost 3.33, but if the
   second is canceled at a 100% fee, they're two lines of 1.67.
-- Bills are sorted by group, and a group that owes nothing still gets one. They cover the whole file.
+- Bills are sorted by group, and a group that owes nothing still gets one. They cover the whole
+  file.
 - Time is billed as it passes, so a day on which the clocks change has 23 or 25 hours. A shift
   belongs to the day on which it opens, and opens and closes when the clocks first reach its times.
   A shift that a clock change skips altogether isn't a day of notice.
