@@ -1,9 +1,12 @@
 # Notes
 
 ## Open questions
-1. **May an id decide which group pays?** It does, as the last tie below. If two groups cancel the
-   same minute at the very same time, booking it as several reservations under other ids can move
-   its fee to the other group. The fee itself stays the same, which is how rule 9 is read.
+1. **Should `--month` take 1899-12 and 2200-01?** The limit on a file's years is on the year as
+   written, so an offset can put a few hours in one of those months on the file's clocks. The
+   command refuses both months, as asked. Rule 10 holds because the library bills them, and a change
+   in 1899-12 gets a correction like any other.
+2. **Will accounts open the CSV in a spreadsheet?** Names are written unchanged, as asked, so a
+   spreadsheet may run a group's name that starts with `=`, `+`, `-` or `@` as a formula.
 
 ## Rules that must always hold
 1. No minute is charged twice, to one group or to two.
@@ -14,11 +17,16 @@
    it holds and leaves empty.
 6. More notice never means a higher fee, and a canceled minute never costs more than a no-show. So
    canceling earlier never makes a minute dearer for the group that cancels.
-7. A bill adds up: each line is its minutes at its rate, to the nearest cent, and the total is the
-   sum of the lines.
+7. A bill adds up: each charged line is its minutes at its rate, to the nearest cent, and the total
+   is the sum of those lines and any corrections.
 8. A file outside the limits on years and lengths gets no bills.
 9. A canceled minute's fee is the same whether its time was booked as one reservation or as several
    that were canceled together.
+10. Every minute on the whole file's bills is in exactly one month's bills, for the same group at
+    the same price.
+11. If every month from the first is invoiced in turn, each against the previous month's file, a
+    group's invoices add up, to the cent, to its totals for those months by the latest records.
+12. A group's CSV amounts add up to its printed total.
 
 ## Other rules
 - Setup is any time that a group is in the tunnel with the fan off, including pauses between runs.
@@ -39,7 +47,8 @@
   over all its parts. "Filled again" comes before the line of its part with no fee, and that line
   has all of the part's hours, filled or not.
 - Where cancellations overlap, only the one with the highest fee for that minute pays. On a tie the
-  later one pays, and then the one whose reservation id sorts last.
+  later one pays, and then the one whose reservation id sorts last. So booking in pieces under other
+  ids can move a fee between two groups that canceled at the very same time.
 - A group that cancels because of a fault or an overrun still pays the fee. Only the minutes of the
   fault or the overrun are free.
 - Records that put two groups in the tunnel at once, or give both the same minute, are refused, with
@@ -58,8 +67,19 @@
 - Each line is rounded once, and half a cent rounds up. Rules 6 and 9 are about each minute's price,
   so each line that's split can add a cent. Two idle minutes at 100.00 an hour cost 3.33, but if the
   second is canceled at a 100% fee, they're two lines of 1.67.
-- Bills are sorted by group, and a group that owes nothing still gets one. They cover the whole
-  file.
+- Rule 10 is about each minute's price too. A line that crosses a month's end is rounded in each
+  month, so the months' totals can differ by cents from the whole file's.
+- Bills are sorted by group. A group gets one if it has a line, even a free one or a correction, and
+  even if its total is zero. Without `--month`, they cover the whole file.
+- A month starts when the file's clocks first reach its first day, even if they then go back to the
+  day before. A minute belongs to the month in which it starts.
+- A correction compares just a month's totals, so a change that leaves the total alone gives none.
+- With `--month`, a bill that's too large to add up in any one month refuses the file, as a mistake
+  does. `--timeline` adds up nothing, so it isn't refused for that.
+- Today's file is read and billed before OLD is opened. An OLD that can't be read exits with 2, like
+  any file. On standard input, its name in a refusal is `-`.
+- In the CSV, a line break is a line feed or a carriage return. Names and ids are as the file has
+  them, though the table replaces their control characters.
 - Time is billed as it passes, so a day on which the clocks change has 23 or 25 hours. A shift
   belongs to the day on which it opens, and opens and closes when the clocks first reach its times.
   A shift that a clock change skips altogether isn't a day of notice.
