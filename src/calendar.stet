@@ -1,9 +1,10 @@
-// The facility's working days and staffed hours, on its local clocks.
+// The facility's working days, staffed hours and months, on its local clocks.
 import time
 import zone
-import ./spans { Minute, Span, first_minute }
+import ./spans { Minute, Span, all_time, first_minute }
 
 pub type Weekday = mon | tue | wed | thu | fri | sat | sun
+pub type Month = time.YearMonth
 
 // Each working day has one shift. If `closes` isn't after `opens`, the shift ends on the next day.
 pub data Calendar {
@@ -137,6 +138,23 @@ pub proof fn canceling_earlier_gives_no_less_notice(
   require earlier <= later
   claim calendar.days_between(later, start) <= calendar.days_between(earlier, start)
 }
+
+// Returns a month's minutes, or none if it's outside their range. It ends as the next one starts.
+pub fn Calendar.span_of(self, month: Month) -> Span? {
+  all_time.part(@start_of(month), @start_of(try month.plus_months(1)))
+}
+
+fn Calendar.start_of(self, month: Month) -> Int {
+  @first_minute_at(month.first_day(), time.TimeOfDay.from_ms_since_midnight(0))
+}
+
+// Returns, in order, all the months that may touch `period` on any clocks.
+pub fn months_around(period: Span) -> List<Month> {
+  (first, end) = days_around(period)
+  month_of(first).through(month_of(end))
+}
+
+fn month_of(day: Day) -> Month { time.Date.from_day_number(day).year_month() }
 
 // Returns the first day whose shift may touch `period`, and the day after the last. The local dates
 // at the period's ends wouldn't do, since clocks can go back to an earlier date.

@@ -1,5 +1,5 @@
 import tzdata
-import ./helpers { clock, hours, march, office, utc, utc_span }
+import ./helpers { clock, hours, march, month_named, office, utc, utc_span }
 
 fn daily(zone_name: Str, opens: Str, closes: Str) -> Calendar {
   Calendar {
@@ -100,4 +100,35 @@ test "in every zone, a time that's skipped is reached as the clocks change" {
   }
 
   expect skips > 10_000
+}
+
+test "a month follows the local clocks" {
+  expect office("Europe/Berlin").span_of(month_named("2027-03"))
+    == utc_span("2027-02-28T23:00", "2027-03-31T22:00")
+  expect office("Pacific/Kiritimati").span_of(month_named("2199-12"))
+    == utc_span("2199-11-30T10:00", "2199-12-31T10:00")
+}
+
+test "a month starts when the clocks first reach its first day" {
+  (name, month, start) = each(
+    ("America/Havana", "2020-11", "2020-11-01T04:00"),    // Midnight happens twice.
+    ("America/St_Johns", "2009-11", "2009-11-01T02:30"),  // At 00:01 it's October again.
+    ("America/Asuncion", "2023-10", "2023-10-01T04:00"),  // Midnight is skipped.
+    ("Africa/Monrovia", "1970-02", "1970-02-01T00:45"),   // Midnight is at 00:44:30.
+  )
+  expect office(name).span_of(month_named(month))?.from == utc(start)
+}
+
+test "the months around a period have each of its minutes once" (from: Minute, length: u16) {
+  calendar = office(each("Pacific/Kiritimati", "America/Anchorage", "America/St_Johns"))
+  start = each(from, first_minute, all_time.to - 1)
+  period = all_time.part(start, start + 1 + Int(length)) else return
+  parts = months_around(period)
+    .filter_map(month => { (try calendar.span_of(month)).part(period.from, period.to) })
+
+  expect parts.map(part => part.from) + [period.to] == [period.from] + parts.map(part => part.to)
+}
+
+test "a month outside the range of minutes has none" {
+  expect office().span_of(month_named(each("0000-01", "9999-02", "9999-12"))) is none
 }

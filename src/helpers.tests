@@ -1,7 +1,7 @@
 // What the tests share. 1 March 2027 is a Monday.
 import time
 import tzdata
-import ./calendar { Calendar }
+import ./calendar { Calendar, Month }
 import ./spans { Minute, Span }
 import ./tariff { FeeTier, Rates, Tariff }
 
@@ -21,6 +21,8 @@ pub fn march(day: Int, hour: Int) -> Minute {
 pub fn hours(day: Int, from: Int, to: Int) -> Span {
   Span { from: march(day, from), to: march(day, to) }
 }
+
+pub fn month_named(text: Str) -> Month { Month.parse(text) else panic("not a month") }
 
 pub fn clock(text: Str) -> time.TimeOfDay { time.TimeOfDay.parse(text) else panic("not a time") }
 

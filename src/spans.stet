@@ -10,6 +10,8 @@ pub const last_minute = 4_222_846_080
 // The minutes from `from` up to, but not including, `to`.
 pub data Span { from: Minute, to: Minute } where from < to
 
+pub const all_time = Span { from: first_minute, to: last_minute }
+
 pub fn moment(minute: Minute) -> Moment { Moment.from_seconds(minute * 60) }
 
 pub fn Span.minutes(self) -> Int { @to - @from }
