@@ -25,6 +25,10 @@ pub fn timeline_text(found: Records) -> Text fails Clash {
   report.timeline_text(found.stretches(), found.calendar.zone)
 }
 
+pub fn month_timeline_text(found: Records, month: Month) -> Text fails Clash {
+  report.timeline_text(found.stretches_in(month), found.calendar.zone)
+}
+
 // What the manager supplies.
 pub type Records = records.Records
 pub type Reservation = records.Reservation
@@ -33,6 +37,7 @@ pub type Span = spans.Span
 pub type Minute = spans.Minute
 pub type Calendar = calendar.Calendar
 pub type Weekday = calendar.Weekday
+pub type Month = calendar.Month
 pub type Tariff = tariff.Tariff
 pub type Rates = tariff.Rates
 pub type Rate = tariff.Rate

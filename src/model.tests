@@ -1,11 +1,13 @@
 // Compares whole bills with a slow model that goes through the records a minute at a time. The
 // model is written from SPEC.md and NOTES.md, and calls none of the billing code.
+import time
 import ./bills { Bill }
+import ./calendar { Month }
 import ./helpers { utc }
 import ./records { Records }
 import ./rules { Cancellation }
 import ./spans { Span }
-import ./timeline { Clash }
+import ./timeline { Clash, Stretch }
 import ./worlds { Event, Place, World, day, draw_careless_world, draw_world }
 
 // A line of a group's bill. A free one has no rate.
@@ -36,6 +38,21 @@ fn shifts_of(world: World) -> List<Shift> {
   }
 
   shifts.values()
+}
+
+// Returns each month's share of the minutes that records can cover. Clocks that go back over a
+// month's start don't bring the last month back.
+fn months_of(world: World) -> Map<Month, Span> {
+  change = utc(world.place.change)
+  var months = Map<Month, Span>(), reached = Int.min_value()
+  for minute in world.middle - 3 * day..world.middle + 5 * day {
+    offset = if minute < change { world.place.before } else { world.place.after }
+    reached = max(reached, minute + offset)
+    month = time.Date.from_day_number(reached.floor_div(day)).year_month()
+    months[month] = Span { from: months.get(month)?.from else minute, to: minute + 1 }
+  }
+
+  months
 }
 
 // Gives each canceled minute its own notice, and gathers those with the same fee.
@@ -260,6 +277,18 @@ test "every stretch of the timeline is staffed just when the model says" (seed: 
     for minute in stretch.span.from..stretch.span.to {
       expect stretch.scene.is_staffed == shifts.any(shift => shift.first <= minute <= shift.last)
     }
+  }
+}
+
+test "a month's timeline is the whole one, cut where the model's months meet" (seed: u64) {
+  world = draw_world(seed)
+  records = world.records()
+  for month, span in months_of(world) {
+    expected = records.stretches().filter_map(each => {
+      Stretch { ..each, span: try each.span.part(span.from, span.to) }
+    })
+
+    expect records.stretches_in(month) == expected
   }
 }
 

@@ -1,7 +1,7 @@
 // What the facility manager recorded, and the timeline that follows from it.
 part lemmas/parts, lemmas/scenes
 
-import ./calendar { Calendar }
+import ./calendar { Calendar, Month }
 import ./promises
 import ./rules { Cancellation, Charge, Scene }
 import ./spans { Minute, Span }
@@ -78,6 +78,12 @@ pub fn Records.stretches(self) -> List<Stretch> fails Clash {
   }
 
   stretches
+}
+
+// Returns the timeline, cut at a month's ends. It fails for a clash in any month.
+pub fn Records.stretches_in(self, month: Month) -> List<Stretch> fails Clash {
+  all = @stretches()
+  timeline.cut(all, @calendar.span_of(month) else return [])
 }
 
 // Whether the scene charges just what's owed for a minute, and knows if that's in staffed hours.

@@ -116,6 +116,18 @@ pub fn lay_out(marks: [Mark]) -> List<Stretch> {
   stretches
 }
 
+// Cuts a timeline at the ends of `period`, and returns what's between them.
+pub fn cut(stretches: [Stretch], period: Span) -> List<Stretch> {
+  // Searching keeps a cut for every month from costing a pass over the timeline each.
+  first = stretches.partition_point(stretch => stretch.span.to <= period.from)
+  end = stretches.partition_point(stretch => stretch.span.from < period.to)
+  stretches[first..end].filter_map(stretch => stretch.part(period))
+}
+
+fn Stretch.part(self, period: Span) -> Stretch? {
+  Stretch { span: try @span.part(period.from, period.to), scene: @scene }
+}
+
 // Returns each minute at which a mark begins or ends, in order.
 fn edges_of(marks: [Mark]) -> List<Minute> {
   claim every mark in marks { result.has(mark.span.from) and result.has(mark.span.to) }

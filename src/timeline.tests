@@ -37,3 +37,13 @@ test "two groups can't share a minute" {
     at: 3,
   }
 }
+
+test "a cut keeps just the minutes between its ends" {
+  (a, b) = (Scene { holder: "a" }, Scene { holder: "b" })
+  all = [stretch(0, 10, a), stretch(10, 20, b), stretch(20, 30, a)]
+  expect cut(all, Span { from: 9, to: 21 })
+    == [stretch(9, 10, a), stretch(10, 20, b), stretch(20, 21, a)]
+  expect cut(all, Span { from: 10, to: 20 }) == [stretch(10, 20, b)]
+  expect cut(all, Span { from: 12, to: 13 }) == [stretch(12, 13, b)]
+  expect cut(all, each(Span { from: -5, to: 0 }, Span { from: 30, to: 35 })).is_empty()
+}

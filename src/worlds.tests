@@ -30,6 +30,8 @@ pub table Place | zone: Str             | change: Str        | before: Int | aft
   two_midnights | "America/St_Johns"    | "2010-11-07T02:31" | -150        | -210
   day_skipped   | "Pacific/Apia"        | "2011-12-30T10:00" | -600        | 840
   day_repeated  | "Pacific/Kwajalein"   | "1969-09-30T13:00" | 660         | -720
+  month_twice   | "America/St_Johns"    | "2009-11-01T02:31" | -150        | -210
+  month_late    | "America/Asuncion"    | "2023-10-01T04:00" | -240        | -180
 }
 
 pub data Staffing {
