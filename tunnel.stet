@@ -5,6 +5,7 @@ pub module
 import ./src/bills
 import ./src/calendar
 import ./src/input
+import ./src/ledger
 import ./src/records
 import ./src/report
 import ./src/rules
@@ -17,6 +18,9 @@ pub fn read(source: [u8]) -> Records fails Invalid { input.read(source) }
 
 // Returns a bill for each group that reserved or used the tunnel, sorted by group.
 pub fn bills_for(found: Records) -> List<Bill> fails Clash | TooLarge { bills.of(found) }
+
+// Bills every month at once. `Ledger.bills` gives a month's bills.
+pub fn ledger_for(found: Records) -> Ledger fails Clash | TooLarge { ledger.of(found) }
 
 // The tables that the command prints.
 pub fn bills_text(all: [Bill]) -> Text { report.bills_text(all) }
@@ -56,6 +60,7 @@ pub type Waiver = rules.Waiver
 pub type Reason = rules.Reason
 
 // The bills.
+pub type Ledger = ledger.Ledger
 pub type Bill = bills.Bill
 pub type ChargedLine = bills.ChargedLine
 pub type WaivedLine = bills.WaivedLine

@@ -4,7 +4,7 @@ part lemmas/minutes
 import ./promises { cents_owed, cents_owed_by, minutes_owed, owes_item, owes_too_much, rate_owed }
 import ./records { Records, is_exact }
 import ./rules { Charge, Item, Reason, Use, Waiver }
-import ./spans { first_minute, last_minute }
+import ./spans { Span, all_time, first_minute, last_minute }
 import ./tariff { Money, Rate, is_price, price }
 import ./timeline { Clash, Stretch }
 
@@ -38,12 +38,12 @@ pub fn of(records: Records) -> List<Bill> fails Clash | TooLarge {
   // All that's owed has a line, nothing has two, and nothing else has one.
   claim if succeeds {
     every item: Item {
-      lines_for(result, item) == if minutes_owed(records, item) > 0 { 1 } else { 0 }
+      lines_for(result, item) == if minutes_owed(records, all_time, item) > 0 { 1 } else { 0 }
     }
   }
 
   claim if succeeds {
-    every bill in result { is_backed(bill, records) }
+    every bill in result { is_backed(bill, records, all_time) }
   }
 
   claim if succeeds {
@@ -51,16 +51,22 @@ pub fn of(records: Records) -> List<Bill> fails Clash | TooLarge {
   }
 
   claim if fails Clash(clash) { promises.has_clash(records, clash) }
-  claim if fails TooLarge(bill) { owes_too_much(records, bill.group) }
+  claim if fails TooLarge(bill) { owes_too_much(records, all_time, bill.group) }
 
   stretches = records.stretches()
   prove every item: Item {
-    minutes_charged(stretches, item) == minutes_owed(records, item)
+    minutes_charged(stretches, item) == minutes_owed(records, all_time, item)
   } by {
     timeline_has_minutes_owed(records, stretches, item)
   }
 
-  add_up(stretches, records)
+  add_up(stretches, records, all_time)
+}
+
+// Returns the bills for just the minutes in `period`, from the records' whole timeline. A group
+// gets one if it has a line.
+internal fn for_period(stretches: [Stretch], records: Records, period: Span) -> List<Bill> {
+  add_up(timeline.cut(stretches, period), records, period)
 }
 
 pub spec fn ChargedLine.item(self, group: Text) -> Item {
@@ -82,14 +88,14 @@ pub spec fn Bill.lines_for(self, item: Item) -> Int {
 }
 
 // Whether each line has just the minutes that the records owe for it, at the tariff's rate.
-pub spec fn is_backed(bill: Bill, records: Records) -> Bool {
-  every line in bill.charged { is_owed(line, line.item(bill.group), records) }
+pub spec fn is_backed(bill: Bill, records: Records, period: Span) -> Bool {
+  every line in bill.charged { is_owed(line, line.item(bill.group), records, period) }
 }
 
-pub spec fn is_owed(line: ChargedLine, item: Item, records: Records) -> Bool {
-  line.minutes == minutes_owed(records, item)
+pub spec fn is_owed(line: ChargedLine, item: Item, records: Records, period: Span) -> Bool {
+  line.minutes == minutes_owed(records, period, item)
     and line.rate.units == rate_owed(records.tariff, item)
-    and line.amount.units == cents_owed(records, item)
+    and line.amount.units == cents_owed(records, period, item)
 }
 
 spec fn minutes_charged(stretches: [Stretch], item: Item) -> Int {
@@ -106,19 +112,19 @@ fn item_of(stretch: Stretch) -> Item? {
 
 spec fn minutes_billed(bill: Bill) -> Int { bill.charged.sum(line => line.minutes) }
 
-fn add_up(stretches: [Stretch], records: Records) -> List<Bill> {
+fn add_up(stretches: [Stretch], records: Records, period: Span) -> List<Bill> {
   proved require every item: Item {
-    minutes_charged(stretches, item) == minutes_owed(records, item)
+    minutes_charged(stretches, item) == minutes_owed(records, period, item)
   }
 
   claim if succeeds {
-    every bill in result { is_backed(bill, records) }
+    every bill in result { is_backed(bill, records, period) }
   }
 
   claim if succeeds { is_by_group(result) }
   claim if succeeds {
     every item: Item {
-      lines_for(result, item) == if minutes_owed(records, item) > 0 { 1 } else { 0 }
+      lines_for(result, item) == if minutes_owed(records, period, item) > 0 { 1 } else { 0 }
     }
   }
 
@@ -127,13 +133,13 @@ fn add_up(stretches: [Stretch], records: Records) -> List<Bill> {
     result.sum(bill => minutes_billed(bill)) == minutes_payable(stretches)
   }
 
-  claim if fails TooLarge(bill) { owes_too_much(records, bill.group) }
+  claim if fails TooLarge(bill) { owes_too_much(records, period, bill.group) }
 
-  var bills = charge_groups(tally_charges(stretches), records)
+  var bills = charge_groups(tally_charges(stretches), records, period)
   for waiver, minutes in tally_waivers(stretches) {
-    invariant every name, bill in bills { bill.group == name and is_backed(bill, records) }
+    invariant every name, bill in bills { bill.group == name and is_backed(bill, records, period) }
     invariant every item: Item {
-      lines_for(bills.values(), item) == if minutes_owed(records, item) > 0 { 1 } else { 0 }
+      lines_for(bills.values(), item) == if minutes_owed(records, period, item) > 0 { 1 } else { 0 }
     }
 
     invariant bills.values().sum(bill => minutes_billed(bill)) == minutes_payable(stretches)
@@ -147,10 +153,10 @@ fn add_up(stretches: [Stretch], records: Records) -> List<Bill> {
 }
 
 // Returns the bills with just their charged lines, by group.
-fn charge_groups(tally: Map<Item, Size>, records: Records) -> Map<Text, Bill> {
-  proved require every item, minutes in tally { minutes == minutes_owed(records, item) }
+fn charge_groups(tally: Map<Item, Size>, records: Records, period: Span) -> Map<Text, Bill> {
+  proved require every item, minutes in tally { minutes == minutes_owed(records, period, item) }
   claim if succeeds {
-    every name, bill in result { bill.group == name and is_backed(bill, records) }
+    every name, bill in result { bill.group == name and is_backed(bill, records, period) }
   }
 
   claim if succeeds {
@@ -163,7 +169,7 @@ fn charge_groups(tally: Map<Item, Size>, records: Records) -> Map<Text, Bill> {
     result.values().sum(bill => minutes_billed(bill)) == tally.values().sum()
   }
 
-  claim if fails TooLarge(bill) { owes_too_much(records, bill.group) }
+  claim if fails TooLarge(bill) { owes_too_much(records, period, bill.group) }
 
   var bills = Map<Text, Bill>()
   charges = tally.entry_list()
@@ -174,13 +180,13 @@ fn charge_groups(tally: Map<Item, Size>, records: Records) -> Map<Text, Bill> {
     }
 
     invariant every name: Text {
-      total_of(bills, name) == cents_owed_by(records, name, items[..at])
+      total_of(bills, name) == cents_owed_by(records, period, name, items[..at])
     }
 
     group = entry.key.charge.group
-    proof one_more_item(records, items, at)
+    proof one_more_item(records, period, items, at)
     prove total_of(bills, group) >= 0
-    add_line(edit bills, entry.key, entry.value, records)
+    add_line(edit bills, entry.key, entry.value, records, period)
   }
 
   bills
@@ -190,12 +196,21 @@ spec fn total_of(bills: Map<Text, Bill>, group: Text) -> Int {
   if bills.get(group) is some(bill) { bill.total.units } else { 0 }
 }
 
-fn add_line(edit bills: Map<Text, Bill>, item: Item, minutes: Size, records: Records) {
+fn add_line(
+  edit bills: Map<Text, Bill>,
+  item: Item,
+  minutes: Size,
+  records: Records,
+  period: Span,
+) {
   spec group = item.charge.group
-  proved require minutes == minutes_owed(records, item), total_of(bills, group) >= 0
-  proved require every name, bill in bills { bill.group == name and is_backed(bill, records) }
+  proved require minutes == minutes_owed(records, period, item), total_of(bills, group) >= 0
+  proved require every name, bill in bills {
+    bill.group == name and is_backed(bill, records, period)
+  }
+
   claim if succeeds {
-    every name, bill in bills { bill.group == name and is_backed(bill, records) }
+    every name, bill in bills { bill.group == name and is_backed(bill, records, period) }
   }
 
   claim if succeeds {
@@ -213,15 +228,17 @@ fn add_line(edit bills: Map<Text, Bill>, item: Item, minutes: Size, records: Rec
   claim if succeeds {
     every name: Text {
       total_of(bills, name)
-        == total_of(old bills, name) + if name == group { cents_owed(records, item) } else { 0 }
+        == total_of(old bills, name)
+          + if name == group { cents_owed(records, period, item) } else { 0 }
     }
   }
 
   claim if fails TooLarge(bill) {
-    bill.group == group and total_of(old bills, group) + cents_owed(records, item) > Int.max_value()
+    bill.group == group
+      and total_of(old bills, group) + cents_owed(records, period, item) > Int.max_value()
   }
 
-  line = line_for(item, minutes, records)
+  line = line_for(item, minutes, records, period)
   bills.get_or_insert(item.charge.group, Bill { group: item.charge.group }).charge(line)
 }
 
@@ -259,10 +276,10 @@ fn tally_waivers(stretches: [Stretch]) -> Map<Waiver, Size> {
   tally
 }
 
-fn line_for(item: Item, minutes: Size, records: Records) -> ChargedLine {
-  proved require minutes == minutes_owed(records, item)
+fn line_for(item: Item, minutes: Size, records: Records, period: Span) -> ChargedLine {
+  proved require minutes == minutes_owed(records, period, item)
   claim if succeeds {
-    result.item(item.charge.group) == item and is_owed(result, item, records)
+    result.item(item.charge.group) == item and is_owed(result, item, records, period)
   }
 
   use = item.charge.use

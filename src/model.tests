@@ -4,9 +4,10 @@ import time
 import ./bills { Bill }
 import ./calendar { Month }
 import ./helpers { utc }
+import ./ledger
 import ./records { Records }
 import ./rules { Cancellation }
-import ./spans { Span }
+import ./spans { Span, all_time }
 import ./timeline { Clash, Stretch }
 import ./worlds { Event, Place, World, day, draw_careless_world, draw_world }
 
@@ -138,11 +139,12 @@ fn lines_at(world: World, shifts: [Shift], canceled: [Part], minute: Int) -> Lis
   lines
 }
 
-fn model_minutes(world: World) -> Map<Line, Int> {
+fn model_minutes(world: World, period: Span = all_time) -> Map<Line, Int> {
   shifts = shifts_of(world)
   canceled = cancellations(world, shifts)
   var minutes = Map<Line, Int>()
   for minute in world.middle - 3 * day..world.middle + 5 * day {
+    if not period.has(minute) { continue }
     for line in lines_at(world, shifts, canceled, minute) { minutes.increment(line) }
   }
 
@@ -153,9 +155,9 @@ fn describe(group: Str, name: Str, minutes: Int, rate: Int, cents: Int) -> Text 
   "{group}: {name}: {minutes} minutes at {rate}, {cents} cents"
 }
 
-fn model_lines(world: World) -> List<Text> {
+fn model_lines(world: World, period: Span = all_time) -> List<Text> {
   var lines = List<Text>(), totals = Map<Text, Int>()
-  for line, minutes in model_minutes(world) {
+  for line, minutes in model_minutes(world, period) {
     cents = (line.rate * minutes * line.percent + 3000) / 6000
     lines.push(describe(line.group, line.name, minutes, line.rate, cents))
     totals.get_or_insert(line.group, 0) += cents
@@ -215,6 +217,21 @@ fn real_lines(all: [Bill]) -> List<Text> {
 test "the bills match the model" (seed: u64) {
   world = draw_world(seed)
   expect real_lines(bills.of(world.records())) == model_lines(world)
+}
+
+test "each month's bills match the model" (seed: u64) {
+  world = draw_world(seed)
+  monthly = ledger.of(world.records())
+  for month, span in months_of(world) {
+    expect real_lines(monthly.bills(month)) == model_lines(world, span)
+  }
+}
+
+test "the drawn worlds have a cancellation's part in two months" {
+  expect List.filled_by(50, seed => draw_world(u64(seed))).any(world => {
+    [_, second] = months_of(world).values() else return false
+    cancellations(world, shifts_of(world)).any(part => part.first < second.from <= part.last)
+  })
 }
 
 test "records are refused at the first minute that two groups share, and else billed" (seed: u64) {

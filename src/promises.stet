@@ -2,7 +2,7 @@
 // records. `Records.stretches` and `bills.of` are proved to keep these. Nothing here runs.
 import ./records { Records, Reservation }
 import ./rules { Cancellation, Charge, Item, outranks }
-import ./spans { first_minute, last_minute }
+import ./spans { Span }
 import ./tariff { Percent, Tariff }
 import ./timeline { Clash }
 
@@ -135,12 +135,12 @@ pub spec fn owes_item(records: Records, item: Item, minute: Int) -> Bool {
   owes(records, item.charge, minute) and records.calendar.is_staffed(minute) == item.is_staffed
 }
 
-pub spec fn minutes_owed(records: Records, item: Item) -> Int {
+pub spec fn minutes_owed(records: Records, period: Span, item: Item) -> Int {
   opaque
 
   claim result >= 0
 
-  range_list(first_minute, last_minute).count(minute => owes_item(records, item, minute))
+  range_list(period.from, period.to).count(minute => owes_item(records, item, minute))
 }
 
 // The item's price for an hour, in cents.
@@ -163,24 +163,25 @@ pub spec fn percent_owed(charge: Charge) -> Int {
 }
 
 // Half a cent rounds up.
-pub spec fn cents_owed(records: Records, item: Item) -> Int {
+pub spec fn cents_owed(records: Records, period: Span, item: Item) -> Int {
   opaque
 
   claim result >= 0
 
-  exact = rate_owed(records.tariff, item) * minutes_owed(records, item) * percent_owed(item.charge)
+  exact = rate_owed(records.tariff, item) * minutes_owed(records, period, item)
+    * percent_owed(item.charge)
   (exact + 3000) / 6000
 }
 
-pub spec fn cents_owed_by(records: Records, group: Text, items: [Item]) -> Int {
-  items.sum(item => if item.charge.group == group { cents_owed(records, item) } else { 0 })
+pub spec fn cents_owed_by(records: Records, period: Span, group: Text, items: [Item]) -> Int {
+  items.sum(item => if item.charge.group == group { cents_owed(records, period, item) } else { 0 })
 }
 
 // Whether some of what a group owes, counted once each, is already more than Money can hold.
-pub spec fn owes_too_much(records: Records, group: Text) -> Bool {
+pub spec fn owes_too_much(records: Records, period: Span, group: Text) -> Bool {
   opaque
   any items: List<Item> {
-    cents_owed_by(records, group, items) > Int.max_value() and every i in 0..items.size {
+    cents_owed_by(records, period, group, items) > Int.max_value() and every i in 0..items.size {
       every j in 0..i { items[i] != items[j] }
     }
   }

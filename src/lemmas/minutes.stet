@@ -43,26 +43,26 @@ proof fn stretches_count_minutes(records: Records, stretches: [Stretch], item: I
 
 proof fn timeline_has_minutes_owed(records: Records, stretches: [Stretch], item: Item) {
   require records.stretches() returns found and identical(found, stretches)
-  claim minutes_charged(stretches, item) == minutes_owed(records, item)
+  claim minutes_charged(stretches, item) == minutes_owed(records, all_time, item)
 
   stretches_count_minutes(records, stretches, item, last_minute)
 }
 
-proof fn one_more_item(records: Records, items: List<Item>, at: Int) {
+proof fn one_more_item(records: Records, period: Span, items: List<Item>, at: Int) {
   require 0 <= at < items.size,
     every i in 0..items.size {
       every j in 0..i { items[i] != items[j] }
     }
 
   spec group = items[at].charge.group
-  claim cents_owed_by(records, group, items[..at]) >= 0
+  claim cents_owed_by(records, period, group, items[..at]) >= 0
   claim every name: Text {
-    cents_owed_by(records, name, items[..at + 1])
-      == cents_owed_by(records, name, items[..at])
-        + if name == group { cents_owed(records, items[at]) } else { 0 }
+    cents_owed_by(records, period, name, items[..at + 1])
+      == cents_owed_by(records, period, name, items[..at])
+        + if name == group { cents_owed(records, period, items[at]) } else { 0 }
   }
 
-  claim if cents_owed_by(records, group, items[..at + 1]) > Int.max_value() {
-    owes_too_much(records, group)
+  claim if cents_owed_by(records, period, group, items[..at + 1]) > Int.max_value() {
+    owes_too_much(records, period, group)
   }
 }
