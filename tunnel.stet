@@ -25,6 +25,8 @@ pub fn ledger_for(found: Records) -> Ledger fails Clash | TooLarge { ledger.of(f
 // The tables that the command prints.
 pub fn bills_text(all: [Bill]) -> Text { report.bills_text(all) }
 
+pub fn month_text(month: Month, all: [Bill]) -> Text { report.month_text(month, all) }
+
 pub fn timeline_text(found: Records) -> Text fails Clash {
   report.timeline_text(found.stretches(), found.calendar.zone)
 }

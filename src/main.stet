@@ -4,19 +4,24 @@ import io
 import system
 import zone { Zone }
 import ./bills
+import ./calendar { Month }
 import ./input
+import ./ledger
 import ./local_times
 import ./records { Records }
 import ./report
 import ./timeline { Clash }
 
+type ChosenMonth = Month where 1900 <= it.year <= 2199, "must be in the years 1900 to 2199"
+
 // Bills research groups for wind tunnel time.
 data Options {
   file: cli.FileOrDash,  // the records as JSON, or - for standard input
   timeline: Bool,        // show who is charged for each stretch of time, in place of the bills
+  month: ChosenMonth?,   // cover just this month
 }
 
-Options is cli.Cli { file as "FILE" }
+Options is cli.Cli { file as "FILE", month as "--month YYYY-MM" }
 
 // Exits with 1 if the records can't be billed, and with 2 for a wrong option or
 // a failed read or write.
@@ -30,7 +35,7 @@ fn main() -> u8 {
     return refuse(if e.path.is_empty() { "the records {e.reason}" } else { "{e.path}: {e.reason}" })
   }
 
-  output = render(found, options.timeline) catch e {
+  output = render(found, options.timeline, options.month) catch e {
     return refuse(match e {
       Clash(clash) => clash_message(clash, found.calendar.zone)
       bills.TooLarge(bill) => "the bill for {bill.group} is too large to add up"
@@ -41,12 +46,14 @@ fn main() -> u8 {
   0
 }
 
-fn render(found: Records, is_timeline: Bool) -> Text {
+fn render(found: Records, is_timeline: Bool, chosen: Month?) -> Text {
   if is_timeline {
-    return report.timeline_text(found.stretches(), found.calendar.zone)
+    stretches = if chosen is some(month) { found.stretches_in(month) } else { found.stretches() }
+    return report.timeline_text(stretches, found.calendar.zone)
   }
 
-  report.bills_text(bills.of(found))
+  month = chosen else return report.bills_text(bills.of(found))
+  report.month_text(month, ledger.of(found).bills(month))
 }
 
 fn clash_message(clash: Clash, clocks: Zone) -> Text {

@@ -1,6 +1,6 @@
 // These tests run the real main on a simulated machine.
 import server/scenarios { CommandResult, run_command }
-import ./helpers { example }
+import ./helpers { example, month_named }
 
 const example_bills: [u8] = embed "../examples/march.bills.txt"
 const example_timeline: [u8] = embed "../examples/march.timeline.txt"
@@ -73,9 +73,13 @@ test "a time with 60 seconds gets a reason and no bills" with scenarios {
 const example_fees = `{"notice_under": 2, "percent": 100}, {"notice_under": 10, "percent": 50}`
 
 // The example's settings, with other records.
-fn run_records(records: Str, fees: Str = example_fees) -> CommandResult {
+fn file_with(records: Str, fees: Str = example_fees) -> Text {
   (settings, _) = example.utf8_lossy().cut_text(`"cancellation_fees"`)
-  run_command("-", input: "{settings}\"cancellation_fees\": [{fees}]}, {records}}")
+  "{settings}\"cancellation_fees\": [{fees}]}, {records}}"
+}
+
+fn run_records(records: Str, fees: Str = example_fees) -> CommandResult {
+  run_command("-", input: file_with(records, fees))
 }
 
 test "a file at the limits is billed" with scenarios {
@@ -226,5 +230,117 @@ test "damaged records are refused or billed, and never crash" (position: u16, ne
   at = Int(position) % damaged.size
   if new_byte is some(byte) { damaged[at] = byte } else { damaged.truncate(at) }
   found = input.read(damaged) catch _ { return }
-  _ = render(found, each(false, true)) catch Clash(_) { return }
+  month: Month? = each(none, month_named("2027-03"))
+  _ = render(found, each(false, true), month) catch Clash(_) { return }
+}
+
+const easter = `
+  "reservations": [
+    {"id": "R1", "group": "Airfoils", "from": "2027-03-27T08:00", "to": "2027-04-06T18:00",
+     "canceled_at": "2027-03-31T12:00"},
+    {"id": "R2", "group": "Bridges", "from": "2027-04-01T08:00", "to": "2027-04-01T18:00"},
+    {"id": "R3", "group": "Cycling", "from": "2027-03-22T08:00", "to": "2027-03-22T18:00",
+     "canceled_at": "2027-02-01T09:00"}
+  ],
+  "occupancy": [
+    {"group": "Airfoils", "from": "2027-03-27T08:00", "to": "2027-03-31T12:00"},
+    {"group": "Bridges", "from": "2027-04-01T08:00", "to": "2027-04-01T18:00"}
+  ],
+  "fan_runs": [
+    {"from": "2027-03-30T09:00", "to": "2027-03-30T17:00"},
+    {"from": "2027-04-01T10:00", "to": "2027-04-01T16:00"}
+  ],
+  "faults": [
+    {"from": "2027-03-31T23:00", "to": "2027-04-01T02:00"}
+  ]
+  `
+
+test "a month's bills have just its minutes, in the words of the whole file's" with scenarios {
+  march = """
+    Bills for 2027-03
+
+    Airfoils                                                  Hours    Rate   Amount
+      Setup, staffed                                           6:00  200.00  1200.00
+      Setup, unstaffed                                        85:00   20.00  1700.00
+      Running, staffed                                         8:00  500.00  4000.00
+      Canceled R1, 0 working days ahead, 100% fee, staffed     6:00  100.00   600.00
+      Canceled R1, 0 working days ahead, 100% fee, unstaffed   5:00   10.00    50.00
+      Lost to a facility fault                                 1:00             free
+      Total                                                                  7550.00
+
+    Cycling                                                   Hours    Rate   Amount
+      Canceled R3, 34 working days ahead                      10:00             free
+      Total                                                                     0.00
+
+    """
+  april = """
+    Bills for 2027-04
+
+    Airfoils                                                  Hours    Rate   Amount
+      Canceled R1, 0 working days ahead, 100% fee, staffed    10:00  100.00  1000.00
+      Canceled R1, 0 working days ahead, 100% fee, unstaffed  20:00   10.00   200.00
+      Canceled R1, 2 working days ahead, 50% fee, staffed     20:00  100.00  1000.00
+      Canceled R1, 2 working days ahead, 50% fee, unstaffed   76:00   10.00   380.00
+      Lost to a facility fault                                 2:00             free
+      Canceled R1, filled again                               10:00             free
+      Total                                                                  2580.00
+
+    Bridges                                                   Hours    Rate   Amount
+      Setup, staffed                                           4:00  200.00   800.00
+      Running, staffed                                         6:00  500.00  3000.00
+      Total                                                                  3800.00
+
+    """
+  with_tool(() => {
+    expect run_command("--month 2027-03 -", input: file_with(easter)) == printed(march)
+    expect run_command("--month 2027-04 -", input: file_with(easter)) == printed(april)
+  })
+}
+
+test "a month with no bills has just its heading" with scenarios {
+  records = `"occupancy": [{"group": "A", "from": "2027-03-31T20:00", "to": "2027-04-01T00:00"}]`
+  month = each("1900-01", "2027-04", "2199-12")
+  with_tool(() => {
+    expect run_command("--month {month} -", input: file_with(records))
+      == printed("Bills for {month}\n")
+  })
+}
+
+test "a month's timeline starts at the first of two midnights" with scenarios {
+  records = `
+    "occupancy": [{"group": "Airfoils", "from": "2020-10-31T22:00", "to": "2020-11-01T03:00"}]
+    `
+  file = file_with(records).replace("Europe/Berlin", "America/Havana")
+  expected = """
+    From                    To                Hours  Staffing   Group     What
+    2020-11-01 00:00-04:00  2020-11-01 03:00   4:00  unstaffed  Airfoils  Overrun setup
+
+    """
+  with_tool(() => {
+    expect run_command("--timeline --month 2020-11 -", input: file) == printed(expected)
+    expect run_command("--timeline --month 2020-12 -", input: file)
+      == printed("From  To  Hours  Staffing  Group  What\n")
+  })
+}
+
+test "a mistake or a clash in another month still refuses the file" with scenarios {
+  command = each("--month 2027-02 -", "--month 2027-04 -", "--timeline --month 2027-02 -")
+  with_tool(() => {
+    expect run_command(command, input: example.replace("2027-02-25T15:00", "2027-03-04T09:00"))
+      == refused("Cycling and Bridges both have the tunnel reserved at 2027-03-04 08:00")
+    expect run_command(command, input: example.replace("02T17:00", "02T13:00"))
+      == refused("faults[0].to: must be after from")
+  })
+}
+
+fn expect_wrong(command: Str, message: Str) {
+  result = run_command(command, input: example)
+  expect result.exit_code == 2 and result.stdout == ""
+  expect result.stderr.contains(message)
+}
+
+test "a month that isn't YYYY-MM in the years 1900 to 2199 exits with 2" with scenarios {
+  month =
+    each("2027-3", "2027-00", "2027-13", "2027-03-01", "202703", "+027-03", "1899-12", "2200-01")
+  with_tool(() => expect_wrong("--month {month} -", "tunnel-bills: --month"))
 }

@@ -2,6 +2,7 @@
 import unicode
 import zone { Zone }
 import ./bills { Bill }
+import ./calendar { Month }
 import ./local_times
 import ./rules { Cancellation, Reason, Scene, Use }
 import ./timeline { Stretch }
@@ -25,6 +26,11 @@ pub fn bills_text(all: [Bill]) -> Text {
   }
 
   unicode.format_table(rows, [:left, :right, :right, :right])
+}
+
+pub fn month_text(month: Month, all: [Bill]) -> Text {
+  heading = "Bills for {month}\n"
+  if all.is_empty() { heading } else { "{heading}\n{bills_text(all)}" }
 }
 
 // Shows when each line of the bills arose, so that a group can check its own.
