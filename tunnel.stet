@@ -19,7 +19,8 @@ pub fn read(source: [u8]) -> Records fails Invalid { input.read(source) }
 // Returns a bill for each group that reserved or used the tunnel, sorted by group.
 pub fn bills_for(found: Records) -> List<Bill> fails Clash | TooLarge { bills.of(found) }
 
-// Bills every month at once. `Ledger.bills` gives a month's bills.
+// Bills every month at once. `Ledger.bills` gives a month's bills, and `Ledger.corrected_bills`
+// adds their corrections.
 pub fn ledger_for(found: Records) -> Ledger fails Clash | TooLarge { ledger.of(found) }
 
 // The tables that the command prints.
@@ -66,6 +67,7 @@ pub type Ledger = ledger.Ledger
 pub type Bill = bills.Bill
 pub type ChargedLine = bills.ChargedLine
 pub type WaivedLine = bills.WaivedLine
+pub type Correction = bills.Correction
 pub type Item = rules.Item
 
 // Why records are refused.

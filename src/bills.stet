@@ -1,6 +1,7 @@
 // Adds up a timeline into one bill for each group.
 part lemmas/minutes
 
+import ./calendar { Month }
 import ./promises { cents_owed, cents_owed_by, minutes_owed, owes_item, owes_too_much, rate_owed }
 import ./records { Records, is_exact }
 import ./rules { Charge, Item, Reason, Use, Waiver }
@@ -20,13 +21,17 @@ pub type ChargedLine {
 
 pub data WaivedLine { reason: Reason, minutes: Size }
 
+// How much an earlier month's total has changed since it was invoiced. A credit is negative.
+pub data Correction { month: Month, amount: Money }
+
 pub type Bill {
   pub readonly group: Text,
   pub readonly charged: List<ChargedLine> = [],
   pub readonly waived: List<WaivedLine> = [],
+  pub readonly corrections: List<Correction> = [],
   pub readonly total: Money = 0,
 }
-  claim @total == @charged.sum(line => line.amount)
+  claim @total == @charged.sum(line => line.amount) + @corrections.sum(line => line.amount)
 
 // The group owes more than Money can hold.
 pub data TooLarge { group: Text }
@@ -69,6 +74,13 @@ internal fn for_period(stretches: [Stretch], records: Records, period: Span) -> 
   add_up(timeline.cut(stretches, period), records, period)
 }
 
+// Adds each group's corrections to its bill, or to a new one if it has none.
+internal fn corrected(all: [Bill], corrections: Map<Text, List<Correction>>) -> List<Bill> {
+  var bills = Map.of(all, bill => (bill.group, bill))
+  for group, lines in corrections { bills.get_or_insert(group, Bill { group }).correct(lines) }
+  bills.values().sorted_by(bill => bill.group[..])
+}
+
 pub spec fn ChargedLine.item(self, group: Text) -> Item {
   Item { charge: Charge { group, use: @use }, is_staffed: @is_staffed }
 }
@@ -87,9 +99,11 @@ pub spec fn Bill.lines_for(self, item: Item) -> Int {
   @charged.count(line => line.item(@group) == item)
 }
 
-// Whether each line has just the minutes that the records owe for it, at the tariff's rate.
+// Whether each line has just the minutes that the records owe for it, at the tariff's rate, and
+// there are no corrections.
 pub spec fn is_backed(bill: Bill, records: Records, period: Span) -> Bool {
-  every line in bill.charged { is_owed(line, line.item(bill.group), records, period) }
+  bill.corrections.is_empty()
+    and every line in bill.charged { is_owed(line, line.item(bill.group), records, period) }
 }
 
 pub spec fn is_owed(line: ChargedLine, item: Item, records: Records, period: Span) -> Bool {
@@ -291,6 +305,13 @@ fn line_for(item: Item, minutes: Size, records: Records, period: Span) -> Charge
 fn Bill.charge(edit self, line: ChargedLine) {
   @total = @total.checked_add(line.amount) else fail TooLarge { group: @group }
   @charged.push(line)
+}
+
+fn Bill.correct(edit self, lines: [Correction]) {
+  // Only the final total has to fit, since a credit may follow a charge.
+  cents = i128(@total.units) + lines.sum(line => i128(line.amount.units))
+  @total = Money.units(Int.of(cents) else fail TooLarge { group: @group })
+  @corrections.extend(lines)
 }
 
 fn Bill.in_order(self) -> Bill {

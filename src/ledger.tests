@@ -1,7 +1,9 @@
+import random
+import time
 import ./helpers { hours, month_named, office, sample_tariff, utc_span }
 import ./records { Occupancy }
 import ./spans { all_time }
-import ./tariff { Money }
+import ./worlds { draw_revision, draw_world }
 
 // A group is in the tunnel, at 200.00 an hour from 08:00 to 18:00 on a weekday, and else at 80.00.
 fn stay(group: Text, from: Str, to: Str) -> Occupancy {
@@ -42,4 +44,60 @@ test "a clash or a bill that's too large leaves no month with bills" {
 
   records.occupancy.push(Occupancy { group: "b", span: hours(1, 9, 10) })
   expect of(records) fails Clash { kind: :both_occupy, .. }
+}
+
+test "a month that no file can be invoiced for is still corrected" {
+  now = of(records_of([stay("a", "1899-12-31T20:00", "1899-12-31T21:00")]))
+  expect now.corrected_bills(month_named("1900-01"), of(records_of([])))[0].corrections
+    == [Correction { month: month_named("1899-12"), amount: 80.00 }]
+}
+
+test "each file has its own months, and corrections that cancel out still make a bill" {
+  stays: List<Occupancy> = [stay("a", "2027-02-28T23:00", "2027-03-01T00:00")]
+  (now, then) = (of(records_of(stays, "Europe/Berlin")), of(records_of(stays)))
+  all = now.corrected_bills(month_named("2027-04"), then)
+  expect totals(all) == ["a 0.00"]
+  expect all[0].corrections == [
+    Correction { month: month_named("2027-02"), amount: -80.00 },
+    Correction { month: month_named("2027-03"), amount: 80.00 },
+  ]
+}
+
+// In each of the months, a owes all that Money can hold.
+fn dearest_in(months: [Str]) -> Ledger {
+  var records = records_of(months.map(month => stay("a", "{month}-02T00:00", "{month}-02T01:00")))
+  records.tariff.unstaffed.setup = Money.units(Int.max_value())
+  of(records)
+}
+
+test "corrections are refused only if the final total is too large" {
+  may = month_named("2027-05")
+  twice = dearest_in(["2027-01", "2027-02"])
+  expect twice.corrected_bills(may, dearest_in([])) fails TooLarge { group: "a" }
+  expect dearest_in([]).corrected_bills(may, twice) fails TooLarge { group: "a" }
+  expect twice.corrected_bills(may, dearest_in(["2027-03"]))[0].total.units == Int.max_value()
+}
+
+fn add_totals(edit sums: Map<Text, Money>, all: [Bill]) {
+  for bill in all { sums.get_or_insert(bill.group, 0) += bill.total }
+  sums.retain((_, sum) => sum != 0)
+}
+
+test "invoices in turn add up to the totals by the latest records" (seed: u64) {
+  var rng = random.stream(seed, 2)
+  world = draw_world(seed)
+  first = time.date(spans.moment(world.middle - 3 * worlds.day)).year_month()
+  months = first.through(first.plus_months(3) else panic("too late"))
+  var invoiced = Map<Text, Money>(), owed = Map<Text, Money>(), latest = of(records_of([]))
+  for month in months {
+    revision = draw_revision(edit rng, world)
+
+    // Another place's records may begin before the first of these months.
+    now = of(if revision.place == world.place { revision.records() } else { world.records() })
+    add_totals(edit invoiced, now.corrected_bills(month, latest))
+    latest = now
+  }
+
+  for month in months { add_totals(edit owed, latest.bills(month)) }
+  expect invoiced == owed
 }

@@ -1,15 +1,16 @@
 // Compares whole bills with a slow model that goes through the records a minute at a time. The
 // model is written from SPEC.md and NOTES.md, and calls none of the billing code.
+import random
 import time
 import ./bills { Bill }
 import ./calendar { Month }
-import ./helpers { utc }
+import ./helpers { month_named, utc, utc_span }
 import ./ledger
 import ./records { Records }
 import ./rules { Cancellation }
 import ./spans { Span, all_time }
 import ./timeline { Clash, Stretch }
-import ./worlds { Event, Place, World, day, draw_careless_world, draw_world }
+import ./worlds { Event, Place, World, day, draw_careless_world, draw_revision, draw_world }
 
 // A line of a group's bill. A free one has no rate.
 data Line { group: Text, name: Text, rate: Int = 0, percent: Int = 100 }
@@ -155,10 +156,37 @@ fn describe(group: Str, name: Str, minutes: Int, rate: Int, cents: Int) -> Text 
   "{group}: {name}: {minutes} minutes at {rate}, {cents} cents"
 }
 
-fn model_lines(world: World, period: Span = all_time) -> List<Text> {
+fn cents_for(line: Line, minutes: Int) -> Int { (line.rate * minutes * line.percent + 3000) / 6000 }
+
+// Returns the cents by which each group's total for each month before `chosen` has changed.
+fn model_changes(now: World, then: World, chosen: Month) -> Map<(Text, Month), Int> {
+  var changes = Map<(Text, Month), Int>()
+  for (world, sign) in [(now, 1), (then, -1)] {
+    for month, span in months_of(world) {
+      if month >= chosen { continue }
+      for line, minutes in model_minutes(world, span) {
+        changes.get_or_insert((line.group, month), 0) += sign * cents_for(line, minutes)
+      }
+    }
+  }
+
+  changes
+}
+
+fn model_lines(
+  world: World,
+  period: Span = all_time,
+  changes: Map<(Text, Month), Int> = Map(),
+) -> List<Text> {
   var lines = List<Text>(), totals = Map<Text, Int>()
+  for (group, month), cents in changes {
+    if cents == 0 { continue }
+    lines.push("{group}: {month} changed by {cents}")
+    totals.get_or_insert(group, 0) += cents
+  }
+
   for line, minutes in model_minutes(world, period) {
-    cents = (line.rate * minutes * line.percent + 3000) / 6000
+    cents = cents_for(line, minutes)
     lines.push(describe(line.group, line.name, minutes, line.rate, cents))
     totals.get_or_insert(line.group, 0) += cents
   }
@@ -208,6 +236,10 @@ fn real_lines(all: [Bill]) -> List<Text> {
       lines.push(describe(bill.group, name, line.minutes, 0, 0))
     }
 
+    for line in bill.corrections {
+      lines.push("{bill.group}: {line.month} changed by {line.amount.units}")
+    }
+
     lines.push("{bill.group}: total {bill.total.units}")
   }
 
@@ -224,6 +256,20 @@ test "each month's bills match the model" (seed: u64) {
   monthly = ledger.of(world.records())
   for month, span in months_of(world) {
     expect real_lines(monthly.bills(month)) == model_lines(world, span)
+  }
+}
+
+test "each month's corrected bills match the model" (seed: u64) {
+  var rng = random.stream(seed, 2)
+  now = draw_world(seed)
+  then = draw_revision(edit rng, now)
+  var months = months_of(now)
+
+  // No world has records in this month, so its bills have only corrections.
+  months[month_named("2030-01")] = utc_span("2030-01-02T00:00", "2030-01-30T00:00")
+  for month, span in months {
+    all = ledger.of(now.records()).corrected_bills(month, ledger.of(then.records()))
+    expect real_lines(all) == model_lines(now, span, model_changes(now, then, month))
   }
 }
 

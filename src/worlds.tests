@@ -182,6 +182,22 @@ pub fn draw_careless_world(seed: u64) -> World {
   world
 }
 
+// The same facility's file at another time. Records may be gone or new, and a rate or the staffing
+// may differ. Now and then it's another world altogether.
+pub fn draw_revision(edit rng: Rng, world: World) -> World {
+  var revised = copy world
+  match rng.below(8) {
+    0 => return draw_world(u64(rng.below(1000)))
+    1 => revised.staffed = draw_prices(edit rng)
+    2 => revised.staffing = draw_staffing(edit rng, world.place)
+    else => revised.faults.push(draw_event(edit rng, world.middle, 30))
+  }
+
+  revised.bookings.retain(_ => rng.below(6) > 0)
+  revised.stays.retain(_ => rng.below(6) > 0)
+  revised
+}
+
 fn Event.span(self) -> Span { Span { from: @from, to: @to } }
 
 fn Prices.rates(self) -> Rates {
