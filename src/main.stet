@@ -3,7 +3,7 @@ import cli
 import io
 import system
 import zone { Zone }
-import ./bills
+import ./bills { Bill, TooLarge }
 import ./calendar { Month }
 import ./input
 import ./ledger
@@ -16,44 +16,82 @@ type ChosenMonth = Month where 1900 <= it.year <= 2199, "must be in the years 19
 
 // Bills research groups for wind tunnel time.
 data Options {
-  file: cli.FileOrDash,  // the records as JSON, or - for standard input
-  timeline: Bool,        // show who is charged for each stretch of time, in place of the bills
-  month: ChosenMonth?,   // cover just this month
+  file: cli.FileOrDash,     // the records as JSON, or - for standard input
+  timeline: Bool,           // show who is charged for each stretch of time, in place of the bills
+  month: ChosenMonth?,      // cover just this month
+  billed: cli.FileOrDash?,  // correct earlier months against the records as they were last invoiced
+}
+  where billed is none or (month is not none and not timeline),
+    "--billed needs --month, and can't go with --timeline",
+    not (file.text() == "-" and billed?.text() == "-"),
+    "FILE and --billed can't both be standard input"
+
+Options is cli.Cli {
+  file as "FILE", month as "--month YYYY-MM", billed as "--billed OLD"
 }
 
-Options is cli.Cli { file as "FILE", month as "--month YYYY-MM" }
+// Why a file's records can't be billed.
+type Refusal { reason: Text }
 
 // Exits with 1 if the records can't be billed, and with 2 for a wrong option or
 // a failed read or write.
 fn main() -> u8 {
   options = cli.read<Options>("tunnel-bills") catch e { return cli.report(e) }
-  source = io.reader_or_stdin(options.file.path()).read_all() catch e {
-    return io.report(2, "tunnel-bills: {e}")
-  }
-
-  found = input.read(source) catch e {
-    return refuse(if e.path.is_empty() { "the records {e.reason}" } else { "{e.path}: {e.reason}" })
-  }
-
-  output = render(found, options.timeline, options.month) catch e {
-    return refuse(match e {
-      Clash(clash) => clash_message(clash, found.calendar.zone)
-      bills.TooLarge(bill) => "the bill for {bill.group} is too large to add up"
-    })
+  output = render(options) catch e {
+    return match e {
+      Refusal(refusal) => io.report(1, "tunnel-bills: {system.unquoted_line(refusal.reason)}")
+      io.Error(error) => io.report(2, "tunnel-bills: {error}")
+    }
   }
 
   io.with_stdout(add => add(output)) catch e { return io.report(2, "tunnel-bills: {e}") }
   0
 }
 
-fn render(found: Records, is_timeline: Bool, chosen: Month?) -> Text {
-  if is_timeline {
-    stretches = if chosen is some(month) { found.stretches_in(month) } else { found.stretches() }
-    return report.timeline_text(stretches, found.calendar.zone)
+fn render(options: Options) -> Text {
+  if options.timeline {
+    return with_records(options.file, found => timeline_text(found, options.month))
   }
 
-  month = chosen else return report.bills_text(bills.of(found))
-  report.month_text(month, ledger.of(found).bills(month))
+  month = options.month else return report.bills_text(with_records(options.file, bills.of))
+  report.month_text(month, month_bills(options, month))
+}
+
+fn timeline_text(found: Records, chosen: Month?) -> Text {
+  stretches = if chosen is some(month) { found.stretches_in(month) } else { found.stretches() }
+  report.timeline_text(stretches, found.calendar.zone)
+}
+
+fn month_bills(options: Options, month: Month) -> List<Bill> {
+  // Today's file comes first, so that it's the one reported if both would be refused.
+  today = with_records(options.file, ledger.of)
+  old_file = options.billed else return today.bills(month)
+  billed = with_records(old_file, ledger.of) catch Refusal(refusal) {
+    fail Refusal { reason: "{old_file.text()}: {refusal.reason}" }
+  }
+
+  today.corrected_bills(month, billed) catch e { fail too_large(e) }
+}
+
+// Reads a file's records for `work`, and words whatever is wrong with them as a Refusal.
+fn with_records<T: Owned>(file: cli.FileOrDash, work: fn(Records) -> T fails Clash | TooLarge) -> T
+    fails Refusal | io.Error {
+  source = io.reader_or_stdin(file.path()).read_all()
+  found = input.read(source) catch e {
+    subject = if e.path.is_empty() { "the records" } else { "{e.path}:" }
+    fail Refusal { reason: "{subject} {e.reason}" }
+  }
+
+  work(found) catch e {
+    fail match e {
+      Clash(clash) => Refusal { reason: clash_message(clash, found.calendar.zone) }
+      TooLarge(bill) => too_large(bill)
+    }
+  }
+}
+
+fn too_large(bill: TooLarge) -> Refusal {
+  Refusal { reason: "the bill for {bill.group} is too large to add up" }
 }
 
 fn clash_message(clash: Clash, clocks: Zone) -> Text {
@@ -63,8 +101,4 @@ fn clash_message(clash: Clash, clocks: Zone) -> Text {
   }
 
   "{clash.groups.0} and {clash.groups.1} {problem} at {local_times.text(clash.at, clocks)}"
-}
-
-fn refuse(message: Str) -> u8 {
-  io.report(1, "tunnel-bills: {system.unquoted_line(message)}")
 }

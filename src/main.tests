@@ -231,7 +231,11 @@ test "damaged records are refused or billed, and never crash" (position: u16, ne
   if new_byte is some(byte) { damaged[at] = byte } else { damaged.truncate(at) }
   found = input.read(damaged) catch _ { return }
   month: Month? = each(none, month_named("2027-03"))
-  _ = render(found, each(false, true), month) catch Clash(_) { return }
+  _ = timeline_text(found, month) catch Clash(_) { return }
+  _ = match month {
+    none => report.bills_text(bills.of(found))
+    some(chosen) => report.month_text(chosen, ledger.of(found).bills(chosen))
+  }
 }
 
 const easter = `
@@ -343,4 +347,142 @@ test "a month that isn't YYYY-MM in the years 1900 to 2199 exits with 2" with sc
   month =
     each("2027-3", "2027-00", "2027-13", "2027-03-01", "202703", "+027-03", "1899-12", "2200-01")
   with_tool(() => expect_wrong("--month {month} -", "tunnel-bills: --month"))
+}
+
+const invoiced = `
+  "reservations": [
+    {"id": "R1", "group": "Airfoils", "from": "2027-02-22T08:00", "to": "2027-02-22T18:00"},
+    {"id": "R2", "group": "Airfoils", "from": "2027-03-31T08:00", "to": "2027-04-01T18:00"},
+    {"id": "R3", "group": "Bridges", "from": "2027-03-10T08:00", "to": "2027-03-10T18:00"},
+    {"id": "R4", "group": "Bridges", "from": "2027-05-03T08:00", "to": "2027-05-03T18:00"},
+    {"id": "R5", "group": "Cycling", "from": "2027-03-15T08:00", "to": "2027-03-15T18:00",
+     "canceled_at": "2027-03-12T12:00"}
+  ],
+  "occupancy": [
+    {"group": "Airfoils", "from": "2027-02-22T08:00", "to": "2027-02-22T18:00"},
+    {"group": "Airfoils", "from": "2027-03-31T08:00", "to": "2027-04-01T09:00"},
+    {"group": "Bridges", "from": "2027-03-10T08:00", "to": "2027-03-10T18:00"},
+    {"group": "Eagles", "from": "2027-03-17T08:00", "to": "2027-03-17T09:00"}
+  ],
+  "fan_runs": [
+    {"from": "2027-02-22T09:00", "to": "2027-02-22T12:00"},
+    {"from": "2027-03-10T09:00", "to": "2027-03-10T11:00"},
+    {"from": "2027-03-31T23:59", "to": "2027-04-01T00:01"}
+  ]
+  `
+
+const revised = `
+  "reservations": [
+    {"id": "R1", "group": "Airfoils", "from": "2027-02-22T08:00", "to": "2027-02-22T18:00"},
+    {"id": "R2", "group": "Airfoils", "from": "2027-03-31T08:00", "to": "2027-04-01T18:00"},
+    {"id": "R3", "group": "Bridges", "from": "2027-03-10T08:00", "to": "2027-03-10T18:00"},
+    {"id": "R5", "group": "Cycling", "from": "2027-03-15T08:00", "to": "2027-03-15T18:00",
+     "canceled_at": "2027-03-12T12:00"}
+  ],
+  "occupancy": [
+    {"group": "Airfoils", "from": "2027-02-22T08:00", "to": "2027-02-22T18:00"},
+    {"group": "Airfoils", "from": "2027-03-31T08:00", "to": "2027-04-01T18:00"},
+    {"group": "Bridges", "from": "2027-03-10T08:00", "to": "2027-03-10T18:00"},
+    {"group": "Drones \"X\", Inc", "from": "2027-03-17T08:00", "to": "2027-03-17T09:00"},
+    {"group": "Drones \"X\", Inc", "from": "2027-03-15T08:00", "to": "2027-03-15T12:00"}
+  ],
+  "fan_runs": [
+    {"from": "2027-02-22T09:00", "to": "2027-02-22T13:00"},
+    {"from": "2027-03-10T13:00", "to": "2027-03-10T15:00"},
+    {"from": "2027-03-31T23:59", "to": "2027-04-01T00:01"}
+  ],
+  "faults": [
+    {"from": "2027-03-31T14:00", "to": "2027-03-31T17:00"},
+    {"from": "2027-04-01T10:00", "to": "2027-04-01T11:00"}
+  ]
+  `
+
+fn run_billed(options: Str, today: Str, billed: Str) -> CommandResult {
+  scenarios.write_file("records.json", today)
+  scenarios.write_file("old.json", billed)
+  run_command("{options} --billed old.json records.json")
+}
+
+test "changes to earlier months are corrected, and either file may be standard input"
+    with scenarios {
+  expected = """
+    Bills for 2027-04
+
+    Airfoils                    Hours    Rate   Amount
+      Setup, staffed             9:00  200.00  1800.00
+      Setup, unstaffed           7:59   20.00   159.67
+      Running, unstaffed         0:01  350.00     5.83
+      Lost to a facility fault   1:00             free
+      Correction for 2027-02                    300.00
+      Correction for 2027-03                   -600.00
+      Total                                    1665.50
+
+    Cycling                     Hours    Rate   Amount
+      Correction for 2027-03                   -400.00
+      Total                                    -400.00
+
+    Drones "X", Inc             Hours    Rate   Amount
+      Correction for 2027-03                   1000.00
+      Total                                    1000.00
+
+    Eagles                      Hours    Rate   Amount
+      Correction for 2027-03                   -200.00
+      Total                                    -200.00
+
+    """
+  (today, billed) = (file_with(revised), file_with(invoiced))
+  with_tool(() => {
+    expect run_billed("--month 2027-04", today, billed) == printed(expected)
+    expect run_command("--month 2027-04 --billed - records.json", input: billed)
+      == printed(expected)
+    expect run_command("--month 2027-04 --billed old.json -", input: today) == printed(expected)
+  })
+}
+
+test "a clash in a later month refuses OLD, by its own clocks" with scenarios {
+  records = `
+    "reservations": [
+      {"id": "R1", "group": "Airfoils", "from": "2027-06-01T08:00", "to": "2027-06-01T18:00"},
+      {"id": "R2", "group": "Bridges", "from": "2027-06-01T12:00", "to": "2027-06-01T18:00"}
+    ]
+    `
+  today = file_with(revised).replace("Europe/Berlin", each("Europe/Berlin", "Asia/Tokyo"))
+  with_tool(() => {
+    expect run_billed("--month 2027-04", today, file_with(records))
+      == refused("old.json: Airfoils and Bridges both have the tunnel reserved at 2027-06-01 12:00")
+  })
+}
+
+// Returns each kind of file that's refused, with its reason.
+fn each_refusal() -> (Text, Str) {
+  (before, after, reason) = each(
+    ("02T17:00", "02T13:00", "faults[0].to: must be after from"),
+    ("500", "90000000000000000", "the bill for Airfoils is too large to add up"),
+    (
+      "2027-02-25T15:00",
+      "2027-03-04T09:00",
+      "Cycling and Bridges both have the tunnel reserved at 2027-03-04 08:00",
+    ),
+  )
+  (example.utf8_lossy().replace(before, after), reason)
+}
+
+test "OLD is refused under its name, unless today's file is refused too" with scenarios {
+  (today, reason) = each_refusal()
+  (billed, billed_reason) = each_refusal()
+  with_tool(() => {
+    expect run_billed("--month 2027-04", example.utf8_lossy(), billed)
+      == refused("old.json: {billed_reason}")
+    expect run_billed("--month 2027-04", today, billed) == refused(reason)
+  })
+}
+
+test "a wrong use of --billed, or a missing OLD, exits with 2" with scenarios {
+  with_tool(() => {
+    scenarios.write_file("old.json", example)
+    expect_wrong("--billed old.json -", "--billed needs --month")
+    expect_wrong("--month 2027-04 --timeline --billed old.json -", "can't go with --timeline")
+    expect_wrong("--month 2027-04 --billed - -", "can't both be standard input")
+    expect_wrong("--month 2027-04 --billed x -", `"x": no such file or folder`)
+  })
 }

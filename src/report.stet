@@ -1,7 +1,7 @@
 // Writes bills and timelines for people to read.
 import unicode
 import zone { Zone }
-import ./bills { Bill }
+import ./bills { Bill, Correction }
 import ./calendar { Month }
 import ./local_times
 import ./rules { Cancellation, Reason, Scene, Use }
@@ -20,6 +20,10 @@ pub fn bills_text(all: [Bill]) -> Text {
 
     for line in bill.waived {
       rows.push(["  {reason_label(line.reason)}", hours(line.minutes), "", "free"])
+    }
+
+    for line in bill.corrections {
+      rows.push(["  {correction_label(line)}", "", "", "{line.amount}"])
     }
 
     rows.push(["  Total", "", "", "{bill.total}"])
@@ -90,6 +94,8 @@ fn reason_label(reason: Reason) -> Text {
     :other_fee_charged(id) => "Canceled {id}, paid for by another cancellation"
   }
 }
+
+fn correction_label(line: Correction) -> Text { "Correction for {line.month}" }
 
 fn with_notice(cancellation: Cancellation) -> Text {
   notice = cancellation.notice_days.with_noun("working day", "working days")
