@@ -28,6 +28,8 @@ pub fn bills_text(all: [Bill]) -> Text { report.bills_text(all) }
 
 pub fn month_text(month: Month, all: [Bill]) -> Text { report.month_text(month, all) }
 
+pub fn csv_text(month: Month, all: [Bill]) -> Text { report.csv_text(month, all) }
+
 pub fn timeline_text(found: Records) -> Text fails Clash {
   report.timeline_text(found.stretches(), found.calendar.zone)
 }

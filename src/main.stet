@@ -16,13 +16,17 @@ type ChosenMonth = Month where 1900 <= it.year <= 2199, "must be in the years 19
 
 // Bills research groups for wind tunnel time.
 data Options {
-  file: cli.FileOrDash,     // the records as JSON, or - for standard input
-  timeline: Bool,           // show who is charged for each stretch of time, in place of the bills
-  month: ChosenMonth?,      // cover just this month
-  billed: cli.FileOrDash?,  // correct earlier months against the records as they were last invoiced
+  file: cli.FileOrDash,  // the records as JSON, or - for standard input
+  timeline: Bool,        // show who is charged for each stretch of time, in place of the bills
+  month: ChosenMonth?,   // cover just this month
+  // the records as last invoiced, for corrections, or - for standard input
+  billed: cli.FileOrDash?,
+  csv: Bool,  // print the month's bills as CSV
 }
   where billed is none or (month is not none and not timeline),
     "--billed needs --month, and can't go with --timeline",
+    not csv or (month is not none and not timeline),
+    "--csv needs --month, and can't go with --timeline",
     not (file.text() == "-" and billed?.text() == "-"),
     "FILE and --billed can't both be standard input"
 
@@ -54,7 +58,8 @@ fn render(options: Options) -> Text {
   }
 
   month = options.month else return report.bills_text(with_records(options.file, bills.of))
-  report.month_text(month, month_bills(options, month))
+  all = month_bills(options, month)
+  if options.csv { report.csv_text(month, all) } else { report.month_text(month, all) }
 }
 
 fn timeline_text(found: Records, chosen: Month?) -> Text {

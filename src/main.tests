@@ -486,3 +486,31 @@ test "a wrong use of --billed, or a missing OLD, exits with 2" with scenarios {
     expect_wrong("--month 2027-04 --billed x -", `"x": no such file or folder`)
   })
 }
+
+test "the CSV has a row for each charged line and correction" with scenarios {
+  expected = """
+    month,group,item,minutes,rate,amount
+    2027-04,Airfoils,"Setup, staffed",540,200.00,1800.00
+    2027-04,Airfoils,"Setup, unstaffed",479,20.00,159.67
+    2027-04,Airfoils,"Running, unstaffed",1,350.00,5.83
+    2027-04,Airfoils,Correction for 2027-02,,,300.00
+    2027-04,Airfoils,Correction for 2027-03,,,-600.00
+    2027-04,Cycling,Correction for 2027-03,,,-400.00
+    2027-04,"Drones ""X"", Inc",Correction for 2027-03,,,1000.00
+    2027-04,Eagles,Correction for 2027-03,,,-200.00
+
+    """
+  with_tool(() => {
+    expect run_billed("--month 2027-04 --csv", file_with(revised), file_with(invoiced))
+      == printed(expected)
+    expect run_command("--month 2027-04 --csv -", input: example)
+      == printed("month,group,item,minutes,rate,amount\n")
+  })
+}
+
+test "a wrong use of --csv exits with 2" with scenarios {
+  with_tool(() => {
+    expect_wrong("--csv -", "--csv needs --month")
+    expect_wrong("--month 2027-03 --timeline --csv -", "can't go with --timeline")
+  })
+}

@@ -1,10 +1,11 @@
-// Writes bills and timelines for people to read.
+// Writes bills and timelines for people to read, and bills as CSV for accounts.
 import unicode
 import zone { Zone }
-import ./bills { Bill, Correction }
+import ./bills { Bill, ChargedLine, Correction }
 import ./calendar { Month }
 import ./local_times
 import ./rules { Cancellation, Reason, Scene, Use }
+import ./tariff { Money }
 import ./timeline { Stretch }
 
 // One table for all of the bills, so that their columns line up.
@@ -14,7 +15,7 @@ pub fn bills_text(all: [Bill]) -> Text {
     if not rows.is_empty() { rows.push([]) }
     rows.push([bill.group, "Hours", "Rate", "Amount"])
     for line in bill.charged {
-      label = "  {use_label(line.use)}, {staffing_label(line.is_staffed)}"
+      label = "  {charged_label(line)}"
       rows.push([label, hours(line.minutes), "{line.rate}", "{line.amount}"])
     }
 
@@ -35,6 +36,42 @@ pub fn bills_text(all: [Bill]) -> Text {
 pub fn month_text(month: Month, all: [Bill]) -> Text {
   heading = "Bills for {month}\n"
   if all.is_empty() { heading } else { "{heading}\n{bills_text(all)}" }
+}
+
+pub fn csv_text(month: Month, all: [Bill]) -> Text {
+  var text = "month,group,item,minutes,rate,amount\n"
+  for bill in all {
+    group = csv_field(bill.group)
+    for row in csv_rows(bill) {
+      text.add("{month},{group},{csv_field(row.item)},{row.minutes},{row.rate},{row.amount}\n")
+    }
+  }
+
+  text
+}
+
+data CsvRow { item: Text, minutes: Text = "", rate: Text = "", amount: Money }
+
+fn csv_rows(bill: Bill) -> List<CsvRow> {
+  claim result.sum(row => row.amount) == bill.total
+
+  charged = bill.charged.map(line => CsvRow {
+    item: charged_label(line),
+    minutes: "{line.minutes}",
+    rate: "{line.rate}",
+    amount: line.amount,
+  })
+
+  charged
+    + bill.corrections.map(line => CsvRow { item: correction_label(line), amount: line.amount })
+}
+
+// The csv library would also quote a name that starts with a byte-order mark, and accounts wants
+// only these quoted.
+const needs_quotes = ascii_set(",\"\r\n")
+
+fn csv_field(text: Str) -> Text {
+  if text.find_in(needs_quotes) is none { text } else { `"` + text.replace(`"`, `""`) + `"` }
 }
 
 // Shows when each line of the bills arose, so that a group can check its own.
@@ -72,6 +109,10 @@ fn happenings_in(scene: Scene) -> List<(Text, Text)> {
   }
 
   found
+}
+
+fn charged_label(line: ChargedLine) -> Text {
+  "{use_label(line.use)}, {staffing_label(line.is_staffed)}"
 }
 
 fn use_label(use: Use) -> Text {

@@ -1,6 +1,11 @@
 // Reads the printed tables back, as a group would when it checks its bill.
+import csv
+import random
+import time
 import ./helpers { march }
-import ./worlds { draw_world }
+import ./ledger
+import ./spans
+import ./worlds { draw_revision, draw_world }
 
 // A line of a printed bill. A free one ends in "(free)", as it does in the timeline.
 data Printed { group: Text, label: Text, minutes: Int, prices: List<Text> }
@@ -21,15 +26,15 @@ fn read_bills(text: Str) -> List<Printed> {
     match cells(row) {
       [] => {}
       [name, "Hours", "Rate", "Amount"] => group = name
-      ["Total", total] => lines.push(Printed { group, label: "Total", minutes: 0, prices: [total] })
-      [label, time, "free"] => lines.push(Printed {
+      [label, amount] => lines.push(Printed { group, label, minutes: 0, prices: [amount] })
+      [label, length, "free"] => lines.push(Printed {
         group,
         label: "{label} (free)",
-        minutes: minutes_in(time),
+        minutes: minutes_in(length),
         prices: [],
       })
-      [label, time, rate, amount] =>
-        lines.push(Printed { group, label, minutes: minutes_in(time), prices: [rate, amount] })
+      [label, length, rate, amount] =>
+        lines.push(Printed { group, label, minutes: minutes_in(length), prices: [rate, amount] })
       else => panic("not a row of a bill")
     }
   }
@@ -115,4 +120,50 @@ test "a free cancellation shows its notice, or that another one pays" {
 
   expect reason_label(:canceled_in_time(early)) == "Canceled R1, 1 working day ahead"
   expect reason_label(:other_fee_charged("R1")) == "Canceled R1, paid for by another cancellation"
+}
+
+fn read_csv(text: Str, chosen: Month) -> List<Printed> {
+  csv.rows(text, ',')[1..].map(row => {
+    [month, group, label, minutes, rate, amount] = row else panic("not a row for accounts")
+    expect month == "{chosen}"
+    if minutes == "" and rate == "" {
+      return Printed { group, label, minutes: 0, prices: [amount] }
+    }
+
+    Printed {
+      group,
+      label,
+      minutes: minutes.to_int() else panic("not whole"),
+      prices: [rate, amount],
+    }
+  })
+}
+
+fn Printed.amount(self) -> Money {
+  Money.read(@prices[@prices.size - 1]) else panic("not money")
+}
+
+test "the CSV has the printed lines that aren't free, and adds up to the printed totals" (
+  seed: u64,
+) {
+  var rng = random.stream(seed, 2)
+  world = draw_world(seed)
+  month = time.date(spans.moment(world.middle + each(2, 40) * worlds.day)).year_month()
+  billed = ledger.of(draw_revision(edit rng, world).records())
+  all = ledger.of(world.records()).corrected_bills(month, billed)
+  lines = read_bills(bills_text(all))
+  rows = read_csv(csv_text(month, all), month)
+  expect rows == lines.filter(line => line.label != "Total" and not line.prices.is_empty())
+  for total in lines.filter(line => line.label == "Total") {
+    expect rows.filter(row => row.group == total.group).sum(row => row.amount()) == total.amount()
+  }
+}
+
+test csv_field {
+  " a;\tb' "  => " a;\tb' "
+  "\u{feff}a" => "\u{feff}a"
+  "a,b"       => `"a,b"`
+  `5" fan`    => `"5"" fan"`
+  "a\nb"      => "\"a\nb\""
+  "a\rb"      => "\"a\rb\""
 }

@@ -58,6 +58,19 @@ test "records are built by hand, and have bills and a timeline" {
   expect scene.waivers().map(waiver => waiver.group) == ["a"]
 }
 
+test "a month is invoiced, corrected and written for accounts" {
+  records = tunnel.read(example)
+  march = tunnel.Month { year: 2027, month: 3 }
+  expect tunnel.month_text(march, tunnel.ledger_for(records).bills(march))
+    == "Bills for 2027-03\n\n" + example_bills.utf8_lossy()
+  expect tunnel.month_timeline_text(records, march) == example_timeline.utf8_lossy()
+
+  next = tunnel.Month { year: 1970, month: 2 }
+  all = tunnel.ledger_for(by_hand(idle: 8.00)).corrected_bills(next, tunnel.ledger_for(by_hand()))
+  expect all[0].corrections[0].amount == -1.00
+  expect tunnel.csv_text(next, all).lines()[1] == "1970-02,a,Correction for 1970-01,,,-1.00"
+}
+
 test "each refusal can be told from the others" {
   expect tunnel.read("[]") fails tunnel.Invalid { .. }
 
