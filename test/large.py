@@ -3,6 +3,7 @@
 import json
 import os
 import subprocess
+import tempfile
 from datetime import datetime, timedelta
 
 START = datetime(2001, 1, 1)
@@ -16,23 +17,33 @@ def span(start, end, **more):
     return {"from": at(start), "to": at(end), **more}
 
 
-def totals(**records):
+def file_with(records):
     rates = {"setup": 20, "running": 50, "idle": 10}
-    source = {
+    return json.dumps({
         "time_zone": "UTC",
         "staffing": {"working_days": ["mon", "tue", "wed", "thu", "fri"], "opens": "08:00", "closes": "18:00"},
         "tariff": {"staffed": rates, "unstaffed": rates, "cancellation_fees": [{"notice_under": 5, "percent": 50}]},
         **records,
-    }
+    })
+
+
+def totals(*options, **records):
     done = subprocess.run(
-        [os.environ["PROGRAM"], "-"], input=json.dumps(source), stdout=subprocess.PIPE, text=True, check=True
+        [os.environ["PROGRAM"], *options, "-"], input=file_with(records), stdout=subprocess.PIPE, text=True, check=True
     )
     return [line.split()[-1] for line in done.stdout.splitlines() if line.startswith("  Total")]
 
 
+def corrected_totals(month, today, billed):
+    with tempfile.NamedTemporaryFile("w") as old:
+        old.write(file_with(billed))
+        old.flush()
+        return totals("--month", month, "--billed", old.name, **today)
+
+
 def a_century_of_busy_days():
     days = range(0, 36_500 * 24, 24)
-    found = totals(
+    records = dict(
         reservations=[span(h + 8, h + 12, id=f"a{h}", group="a") for h in days]
         + [span(h + 12, h + 18, id=f"b{h}", group="b") for h in days]
         + [span(h + 16, h + 20, id=f"c{h}", group="c", canceled_at=at(h - 24)) for h in days],
@@ -40,16 +51,23 @@ def a_century_of_busy_days():
         fan_runs=[span(h + 9, h + 15) for h in days],
         faults=[span(h + 14, h + 15) for h in days],
     )
+    found = totals(**records)
     daily = [20 + 4 * 50, 50 + 2 * 20 + 10, 2 * 5]
     assert found == [f"{amount * len(days)}.00" for amount in daily], found
+
+    # Every fault was logged late, so b gets back an hour of running for each day before this month.
+    earlier = (datetime(2100, 10, 1) - START).days
+    found = corrected_totals("2100-10", records, {**records, "faults": []})
+    assert found == [f"{daily[0] * 31}.00", f"{daily[1] * 31 - 50 * earlier}.00", f"{daily[2] * 31}.00"], found
 
 
 def the_longest_reservations_through_all_the_years():
     first, end = ((datetime(year, 1, 1) - START).days * 24 for year in (1900, 2200))
-    found = totals(
+    records = dict(
         reservations=[span(h, min(h + 8640, end - 1), id=f"r{h}", group="a") for h in range(first, end, 8640)]
     )
-    assert found == [f"{(end - 1 - first) * 10}.00"], found
+    for found in [totals(**records), corrected_totals("2199-12", records, {})]:
+        assert found == [f"{(end - 1 - first) * 10}.00"], found
 
 
 def a_thousand_cancellations_of_the_same_time():
