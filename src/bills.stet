@@ -3,7 +3,7 @@ part lemmas/minutes
 
 import ./calendar { Month }
 import ./promises { cents_owed, cents_owed_by, minutes_owed, owes_item, owes_too_much, rate_owed }
-import ./records { Records, is_exact }
+import ./records { Records, is_exact, is_timeline_of }
 import ./rules { Charge, Item, Reason, Use, Waiver }
 import ./spans { Span, all_time, first_minute, last_minute }
 import ./tariff { Money, Rate, is_price, price }
@@ -71,7 +71,29 @@ pub fn of(records: Records) -> List<Bill> fails Clash | TooLarge {
 // Returns the bills for just the minutes in `period`, from the records' whole timeline. A group
 // gets one if it has a line.
 internal fn for_period(stretches: [Stretch], records: Records, period: Span) -> List<Bill> {
-  add_up(timeline.cut(stretches, period), records, period)
+  proved require is_timeline_of(records, stretches)
+  claim if succeeds { are_bills_for(result, records, period) }
+  claim if fails TooLarge(bill) { owes_too_much(records, period, bill.group) }
+
+  pieces = timeline.cut(stretches, period)
+  prove every item: Item {
+    minutes_charged(pieces, item) == minutes_owed(records, period, item)
+  } by {
+    timeline_lists_owed(records, stretches, item)
+    cut_has_minutes_owed(records, stretches, pieces, period, item)
+  }
+
+  add_up(pieces, records, period)
+}
+
+// Whether these are just the bills that are owed for the minutes in `period`.
+pub spec fn are_bills_for(bills: [Bill], records: Records, period: Span) -> Bool {
+  opaque
+  is_by_group(bills)
+    and (every bill in bills { is_backed(bill, records, period) })
+    and every item: Item {
+      lines_for(bills, item) == if minutes_owed(records, period, item) > 0 { 1 } else { 0 }
+    }
 }
 
 // Adds each group's corrections to its bill, or to a new one if it has none.

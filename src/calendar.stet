@@ -68,6 +68,22 @@ spec fn Calendar.closing(self, day: Day) -> Int {
   @first_minute_at(time.date_of_epoch_day(if is_overnight { day + 1 } else { day }), @closes)
 }
 
+// Whether the clocks have reached a month's first day by this minute, and no later month's.
+pub spec fn Calendar.is_in(self, month: Month, minute: Int) -> Bool {
+  opaque
+  @has_begun(month, minute) and every later: Month {
+    if number_of(later) > number_of(month) { not @has_begun(later, minute) }
+  }
+}
+
+spec fn Calendar.has_begun(self, month: Month, minute: Int) -> Bool {
+  midnight = time.TimeOfDay { hour: 0, minute: 0, second: 0, ms: 0 }
+  @first_minute_at(time.Date { year: month.year, month: month.month, day: 1 }, midnight) <= minute
+}
+
+// Months are numbered from January of the year 0.
+pub spec fn number_of(month: Month) -> Int { month.year * 12 + month.month - 1 }
+
 // Returns the staffed parts of `period`, in order.
 pub fn Calendar.staffed(self, period: Span) -> List<Span> {
   claim every minute: Int {
@@ -141,20 +157,106 @@ pub proof fn canceling_earlier_gives_no_less_notice(
 
 // Returns a month's minutes, or none if it's outside their range. It ends as the next one starts.
 pub fn Calendar.span_of(self, month: Month) -> Span? {
+  claim every minute: Int {
+    (result is some(span) and span.has(minute)) == (all_time.has(minute) and @is_in(month, minute))
+  }
+
   all_time.part(@start_of(month), @start_of(try month.plus_months(1)))
 }
 
 fn Calendar.start_of(self, month: Month) -> Int {
+  claim every minute: Int { @has_begun(month, minute) == (result <= minute) }
+
   @first_minute_at(month.first_day(), time.TimeOfDay.from_ms_since_midnight(0))
 }
 
 // Returns, in order, all the months that may touch `period` on any clocks.
 pub fn months_around(period: Span) -> List<Month> {
+  claim every calendar: Calendar {
+    every month: Month {
+      every minute in period.from..period.to {
+        if calendar.is_in(month, minute) { result.has(month) }
+      }
+    }
+  }
+
   (first, end) = days_around(period)
-  month_of(first).through(month_of(end))
+  (earliest, latest) = (month_of(first), month_of(end))
+  prove every calendar: Calendar {
+    every month: Month {
+      every minute in period.from..period.to {
+        if calendar.is_in(month, minute) {
+          number_of(earliest) <= number_of(month) <= number_of(latest)
+        }
+      }
+    }
+  } by {
+    month_is_near(calendar, month, minute, first)
+    month_is_near(calendar, month, minute, end)
+  }
+
+  months_through(earliest, latest)
 }
 
 fn month_of(day: Day) -> Month { time.Date.from_day_number(day).year_month() }
+
+pub proof fn a_minute_is_in_one_month(calendar: Calendar, minute: Int) {
+  require all_time.has(minute)
+  claim any month: Month { calendar.is_in(month, minute) }
+  claim every a: Month {
+    every b: Month {
+      if calendar.is_in(a, minute) and calendar.is_in(b, minute) { a == b }
+    }
+  }
+
+  is_in_a_later_month(calendar, Month { year: 0, month: 1 }, minute)
+}
+
+proof fn months_begin_in_order(calendar: Calendar, a: Month, b: Month, minute: Int) {
+  about calendar.has_begun(a, minute), calendar.has_begun(b, minute)
+  claim if number_of(a) <= number_of(b) and calendar.has_begun(b, minute) {
+    calendar.has_begun(a, minute)
+  }
+}
+
+proof fn is_in_a_later_month(calendar: Calendar, begun: Month, minute: Int) {
+  require all_time.has(minute), calendar.has_begun(begun, minute)
+  decreases 120_000 - number_of(begun)
+  claim any month: Month { calendar.is_in(month, minute) }
+
+  if begun.plus_months(1) is some(next) and calendar.has_begun(next, minute) {
+    is_in_a_later_month(calendar, next, minute)
+  } else {
+    prove calendar.is_in(begun, minute)
+  }
+}
+
+// A month has begun some days after any of its days, and the next hasn't some days before.
+proof fn month_is_near(calendar: Calendar, month: Month, minute: Int, day: Day) {
+  require calendar.is_in(month, minute)
+
+  spec date = time.date_of_epoch_day(day)
+  spec own = Month { year: date.year, month: date.month }
+  claim if (day + max_days_off) * minutes_per_day <= minute { number_of(own) <= number_of(month) }
+  claim if minute < (day - max_days_off) * minutes_per_day { number_of(month) <= number_of(own) }
+
+  time.date_round_trip_from_day(day)
+  time.epoch_day_is_monotonic(date, own.first_day())
+  time.epoch_day_is_monotonic(date, month.first_day())
+  prove if (day + max_days_off) * minutes_per_day <= minute { calendar.has_begun(own, minute) }
+}
+
+pub fn months_through(first: Month, last: Month) -> List<Month> {
+  claim result.size == max(0, number_of(last) - number_of(first) + 1)
+  claim every i in 0..result.size { number_of(result[i]) == number_of(first) + i }
+  claim every month: Month {
+    if number_of(first) <= number_of(month) <= number_of(last) {
+      result[number_of(month) - number_of(first)] == month
+    }
+  }
+
+  first.through(last)
+}
 
 // Returns the first day whose shift may touch `period`, and the day after the last. The local dates
 // at the period's ends wouldn't do, since clocks can go back to an earlier date.

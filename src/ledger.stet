@@ -1,7 +1,8 @@
 // Bills records month by month, and corrects the months that were invoiced by older records.
 import ./bills { Bill, Correction, TooLarge }
-import ./calendar { Month }
-import ./records { Records }
+import ./calendar { Calendar, Month }
+import ./promises
+import ./records { Records, is_timeline_of }
 import ./spans { Span }
 import ./tariff { Money }
 import ./timeline { Clash, Stretch }
@@ -11,17 +12,74 @@ pub type Ledger { months: Map<Month, List<Bill>> = Map() }
 
 // Fails for a clash, or a bill that's too large, in any month.
 pub fn of(records: Records) -> Ledger fails Clash | TooLarge {
+  claim if succeeds {
+    every month: Month { are_owed(result.bills(month), records, month) }
+  }
+
+  claim if succeeds {
+    every minute: Int { promises.is_undisputed(records, minute) }
+  }
+
+  claim if fails Clash(clash) { promises.has_clash(records, clash) }
+  claim if fails TooLarge(bill) {
+    any month: Month {
+      records.calendar.span_of(month) is some(period)
+        and promises.owes_too_much(records, period, bill.group)
+    }
+  }
+
   stretches = records.stretches()
   var ledger = Ledger {}
-  for month in months_around(stretches) {
+  months = months_around(stretches)
+  for at, month in months {
+    invariant every done, all in ledger.months { are_owed(all, records, done) }
+    invariant every done in months[..at] {
+      ledger.months.has(done) or records.calendar.span_of(done) is none
+    }
+
     period = records.calendar.span_of(month) else continue
     ledger.months[month] = bills.for_period(stretches, records, period)
+  }
+
+  prove every month: Month {
+    if not ledger.months.has(month) { are_owed([], records, month) }
+  } by {
+    nothing_is_owed(records, stretches, month)
   }
 
   ledger
 }
 
+// Whether these are just the bills that the records owe for a month's minutes.
+pub spec fn are_owed(all: [Bill], records: Records, month: Month) -> Bool {
+  period = records.calendar.span_of(month) else return all.is_empty()
+  bills.are_bills_for(all, records, period)
+}
+
+spec fn touches(stretches: [Stretch], clocks: Calendar, month: Month) -> Bool {
+  any stretch in stretches {
+    any minute in stretch.span.from..stretch.span.to { clocks.is_in(month, minute) }
+  }
+}
+
+proof fn nothing_is_owed(records: Records, stretches: [Stretch], month: Month) {
+  require is_timeline_of(records, stretches)
+  claim touches(stretches, records.calendar, month) or are_owed([], records, month)
+
+  if not touches(stretches, records.calendar, month)
+      and records.calendar.span_of(month) is some(period) {
+    bills.unclaimed_time_has_no_bills(records, period)
+  }
+}
+
 fn months_around(stretches: [Stretch]) -> List<Month> {
+  proved require timeline.is_in_order(stretches)
+  claim every clocks: Calendar {
+    every month: Month {
+      if touches(stretches, clocks, month) { result.has(month) }
+    }
+  }
+
   first = stretches.first() else return []
   calendar.months_around(Span { from: first.span.from, to: stretches[stretches.size - 1].span.to })
 }

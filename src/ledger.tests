@@ -101,3 +101,25 @@ test "invoices in turn add up to the totals by the latest records" (seed: u64) {
   for month in months { add_totals(edit owed, latest.bills(month)) }
   expect invoiced == owed
 }
+
+// A line's rate is in its key, so the minutes only match if their price does.
+fn minutes_by_line(all: [Bill]) -> Map<Text, Int> {
+  var sums = Map<Text, Int>()
+  for bill in all {
+    for line in bill.charged {
+      sums.get_or_insert("{(bill.group, line.use, line.is_staffed, line.rate)}", 0) += line.minutes
+    }
+
+    for line in bill.waived {
+      sums.get_or_insert("{(bill.group, line.reason)}", 0) += line.minutes
+    }
+  }
+
+  sums
+}
+
+test "the months' lines add up to the whole file's, minute for minute" (seed: u64) {
+  records = draw_world(seed).records()
+  monthly = of(records).months.values().flat_map(all => all)
+  expect minutes_by_line(monthly) == minutes_by_line(bills.of(records))
+}

@@ -86,6 +86,21 @@ pub fn Records.stretches_in(self, month: Month) -> List<Stretch> fails Clash {
   timeline.cut(all, @calendar.span_of(month) else return [])
 }
 
+// Whether the stretches are in order, have every minute that's claimed, and charge what's owed.
+pub spec fn is_timeline_of(records: Records, stretches: [Stretch]) -> Bool {
+  timeline.is_in_order(stretches)
+    and (every minute: Int {
+      if promises.is_claimed(records, minute) {
+        any stretch in stretches { stretch.span.has(minute) }
+      }
+    })
+    and every stretch in stretches {
+      every minute in stretch.span.from..stretch.span.to {
+        is_exact(records, stretch.scene, minute)
+      }
+    }
+}
+
 // Whether the scene charges just what's owed for a minute, and knows if that's in staffed hours.
 pub spec fn is_exact(records: Records, scene: Scene, minute: Int) -> Bool {
   opaque

@@ -18,6 +18,8 @@ pub fn Span.minutes(self) -> Int { @to - @from }
 
 pub fn Span.has(self, minute: Int) -> Bool { @from <= minute < @to }
 
+pub spec fn Span.covers(self, other: Span) -> Bool { @from <= other.from and other.to <= @to }
+
 // Returns the minutes of this span that are in `from..to`, or none if there aren't any.
 pub fn Span.part(self, from: Int, to: Int) -> Span? {
   claim every minute: Int {

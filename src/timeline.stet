@@ -116,8 +116,34 @@ pub fn lay_out(marks: [Mark]) -> List<Stretch> {
   stretches
 }
 
+pub spec fn is_in_order(stretches: [Stretch]) -> Bool {
+  every i in 0..stretches.size {
+    every j in i + 1..stretches.size { stretches[i].span.to <= stretches[j].span.from }
+  }
+}
+
+// Whether the pieces have just the stretches' minutes in `period`, in order and with their scenes.
+pub spec fn is_cut(pieces: [Stretch], stretches: [Stretch], period: Span) -> Bool {
+  is_in_order(pieces)
+    and (every piece in pieces {
+      period.covers(piece.span) and any whole in stretches {
+        whole.span.covers(piece.span) and identical(whole.scene, piece.scene)
+      }
+    })
+    and every whole in stretches {
+      every minute in period.from..period.to {
+        if whole.span.has(minute) {
+          any piece in pieces { piece.span.has(minute) }
+        }
+      }
+    }
+}
+
 // Cuts a timeline at the ends of `period`, and returns what's between them.
 pub fn cut(stretches: [Stretch], period: Span) -> List<Stretch> {
+  proved require is_in_order(stretches)
+  claim is_cut(result, stretches, period)
+
   // Searching keeps a cut for every month from costing a pass over the timeline each.
   first = stretches.partition_point(stretch => stretch.span.to <= period.from)
   end = stretches.partition_point(stretch => stretch.span.from < period.to)
