@@ -98,10 +98,86 @@ pub spec fn are_bills_for(bills: [Bill], records: Records, period: Span) -> Bool
 
 // Adds each group's corrections to its bill, or to a new one if it has none.
 internal fn corrected(all: [Bill], corrections: Map<Text, List<Correction>>) -> List<Bill> {
-  var bills = Map.of(all, bill => (bill.group, bill))
-  for group, lines in corrections { bills.get_or_insert(group, Bill { group }).correct(lines) }
+  proved require is_by_group(all), every bill in all { bill.corrections.is_empty() }
+  claim if succeeds { is_by_group(result) }
+  claim if succeeds {
+    every bill in result {
+      bill.corrections == (corrections.get(bill.group) else []) and keeps_lines(bill, all)
+    }
+  }
+
+  claim if succeeds {
+    every group: Text {
+      has_bill(result, group) == (has_bill(all, group) or corrections.has(group))
+    }
+  }
+
+  claim if succeeds {
+    every group: Text {
+      total_for(result, group) == total_for(all, group) + cents_in(corrections.get(group) else [])
+    }
+  }
+
+  claim if fails TooLarge(bill) {
+    is_too_large(total_for(all, bill.group) + cents_in(corrections.get(bill.group) else []))
+  }
+
+  var bills = by_group(all)
+  for group, lines in corrections {
+    invariant every name, bill in bills {
+      bill.group == name
+        and keeps_lines(bill, all)
+        and bill.corrections == if _rest.has(name) { [] } else { corrections.get(name) else [] }
+    }
+
+    invariant every name: Text {
+      bills.has(name) == (has_bill(all, name) or (corrections.has(name) and not _rest.has(name)))
+    }
+
+    invariant every name: Text {
+      total_for(bills.values(), name)
+        == total_for(all, name)
+          + if _rest.has(name) { 0 } else { cents_in(corrections.get(name) else []) }
+    }
+
+    bills.get_or_insert(group, Bill { group }).correct(lines)
+  }
+
   bills.values().sorted_by(bill => bill.group[..])
 }
+
+fn by_group(all: [Bill]) -> Map<Text, Bill> {
+  proved require is_by_group(all)
+  claim result.values() == all
+  claim every name, bill in result { bill.group == name and all.has(bill) }
+  claim every name: Text { result.has(name) == has_bill(all, name) }
+
+  Map.of(all, bill => (bill.group, bill))
+}
+
+pub spec fn has_bill(bills: [Bill], group: Text) -> Bool {
+  any bill in bills { bill.group == group }
+}
+
+// Whether a bill has the charged and free lines of its group's bill in `before`, or else none.
+pub spec fn keeps_lines(bill: Bill, before: [Bill]) -> Bool {
+  if has_bill(before, bill.group) {
+    any was in before {
+      was.group == bill.group and was.charged == bill.charged and was.waived == bill.waived
+    }
+  } else {
+    bill.charged.is_empty() and bill.waived.is_empty()
+  }
+}
+
+// A group's total in cents. No bill counts as zero.
+pub spec fn total_for(bills: [Bill], group: Text) -> Int {
+  bills.sum(bill => if bill.group == group { bill.total.units } else { 0 })
+}
+
+pub spec fn is_too_large(cents: Int) -> Bool { cents < Int.min_value() or cents > Int.max_value() }
+
+pub spec fn cents_in(lines: [Correction]) -> Int { lines.sum(line => line.amount.units) }
 
 pub spec fn ChargedLine.item(self, group: Text) -> Item {
   Item { charge: Charge { group, use: @use }, is_staffed: @is_staffed }

@@ -84,6 +84,10 @@ spec fn Calendar.has_begun(self, month: Month, minute: Int) -> Bool {
 // Months are numbered from January of the year 0.
 pub spec fn number_of(month: Month) -> Int { month.year * 12 + month.month - 1 }
 
+pub spec fn month_numbered(number: Int) -> Month {
+  Month { year: max(0, min(number.floor_div(12), 9999)), month: number.floor_mod(12) + 1 }
+}
+
 // Returns the staffed parts of `period`, in order.
 pub fn Calendar.staffed(self, period: Span) -> List<Span> {
   claim every minute: Int {
