@@ -185,21 +185,7 @@ pub fn months_around(period: Span) -> List<Month> {
   }
 
   (first, end) = days_around(period)
-  (earliest, latest) = (month_of(first), month_of(end))
-  prove every calendar: Calendar {
-    every month: Month {
-      every minute in period.from..period.to {
-        if calendar.is_in(month, minute) {
-          number_of(earliest) <= number_of(month) <= number_of(latest)
-        }
-      }
-    }
-  } by {
-    month_is_near(calendar, month, minute, first)
-    month_is_near(calendar, month, minute, end)
-  }
-
-  months_through(earliest, latest)
+  months_through(month_of(first), month_of(end))
 }
 
 fn month_of(day: Day) -> Month { time.Date.from_day_number(day).year_month() }
@@ -230,24 +216,7 @@ proof fn is_in_a_later_month(calendar: Calendar, begun: Month, minute: Int) {
 
   if begun.plus_months(1) is some(next) and calendar.has_begun(next, minute) {
     is_in_a_later_month(calendar, next, minute)
-  } else {
-    prove calendar.is_in(begun, minute)
   }
-}
-
-// A month has begun some days after any of its days, and the next hasn't some days before.
-proof fn month_is_near(calendar: Calendar, month: Month, minute: Int, day: Day) {
-  require calendar.is_in(month, minute)
-
-  spec date = time.date_of_epoch_day(day)
-  spec own = Month { year: date.year, month: date.month }
-  claim if (day + max_days_off) * minutes_per_day <= minute { number_of(own) <= number_of(month) }
-  claim if minute < (day - max_days_off) * minutes_per_day { number_of(month) <= number_of(own) }
-
-  time.date_round_trip_from_day(day)
-  time.epoch_day_is_monotonic(date, own.first_day())
-  time.epoch_day_is_monotonic(date, month.first_day())
-  prove if (day + max_days_off) * minutes_per_day <= minute { calendar.has_begun(own, minute) }
 }
 
 pub fn months_through(first: Month, last: Month) -> List<Month> {

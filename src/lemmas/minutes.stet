@@ -76,12 +76,6 @@ proof fn cut_has_minutes_owed(
   require timeline.is_cut(pieces, stretches, period)
   claim minutes_charged(pieces, item) == minutes_owed(records, period, item)
 
-  prove every piece in pieces {
-    every minute in piece.span.from..piece.span.to {
-      (item_of(piece) == item) == owes_item(records, item, minute)
-    }
-  }
-
   stretches_count_minutes(records, pieces, item, period.from, period.to)
 }
 
