@@ -95,6 +95,7 @@ pub fn Ledger.bills(self, month: Month) -> List<Bill> { @months.get(month) else 
 // Returns the month's bills, with a correction wherever a group's total for an earlier month
 // differs from that in `billed`, which is the ledger that the previous month was invoiced by.
 pub fn Ledger.corrected_bills(self, month: Month, billed: Ledger) -> List<Bill> fails TooLarge {
+  spec end = number_of(month)
   claim if succeeds {
     is_by_group(result) and is_settled(result, self, billed, month)
   }
@@ -102,20 +103,23 @@ pub fn Ledger.corrected_bills(self, month: Month, billed: Ledger) -> List<Bill> 
   claim if succeeds {
     every bill in result {
       bills.keeps_lines(bill, @bills(month))
-        and are_due(bill.corrections, self, billed, bill.group, number_of(month))
+        and are_due(bill.corrections, self, billed, bill.group, end)
     }
   }
 
   claim if succeeds {
     every group: Text {
       has_bill(result, group)
-        == (has_bill(@bills(month), group)
-          or not are_due([], self, billed, group, number_of(month)))
+        == (has_bill(@bills(month), group) or not are_due([], self, billed, group, end))
     }
   }
 
+  claim if fails TooLarge(bill) {
+    paid = billed.total_between(bill.group, 0, end)
+    bills.is_too_large(@total_between(bill.group, 0, end + 1) - paid)
+  }
+
   corrections = @corrections(month, billed)
-  spec end = number_of(month)
   prove every group: Text {
     cents_in(corrections.get(group) else [])
       == @total_between(group, 0, end) - billed.total_between(group, 0, end)
