@@ -1,12 +1,10 @@
 # Notes
 
 ## Open questions
-1. **Should `--month` take 1899-12 and 2200-01?** The limit on a file's years is on the year as
-   written, so an offset can put a few hours in one of those months on the file's clocks. The
-   command refuses both months, as asked. Rule 10 holds because the library bills them, and a change
-   in 1899-12 gets a correction like any other.
-2. **Will accounts open the CSV in a spreadsheet?** Names are written unchanged, as asked, so a
-   spreadsheet may run a group's name that starts with `=`, `+`, `-` or `@` as a formula.
+1. **Who should pay when a changeover runs into time that another group holds and leaves empty?**
+   The ticket bills the group that left, but rule 5 bills the holder, and rule 1 forbids both. The
+   rules are kept, so the holder pays for idle time, even if it was only waiting for the crew. To
+   let it off, and bill the changeover, rule 5 would need an exception.
 
 ## Rules that must always hold
 1. No minute is charged twice, to one group or to two.
@@ -27,12 +25,24 @@
 11. If every month from the first is invoiced in turn, each against the previous month's file, a
     group's invoices add up, to the cent, to its totals for those months by the latest records.
 12. A group's CSV amounts add up to its printed total.
+13. A group pays for changeover only within `changeover_minutes` of leaving the tunnel. So with the
+    field left out or 0, there's none.
 
 ## Other rules
 - Setup is any time that a group is in the tunnel with the fan off, including pauses between runs.
   Idle is reserved time with nobody in the tunnel, so a group that finishes early pays the idle rate
-  until it cancels the rest or somebody else moves in.
+  from the end of its changeover until it cancels the rest or somebody else moves in.
 - An overrun costs nothing extra. It has its own lines, at the usual setup and running rates.
+- A changeover starts when a group leaves the tunnel. Its stays that touch or overlap are one visit,
+  and a reservation that nobody turns up for has no changeover.
+- A changeover isn't charged during a fault, while any group is in the tunnel, or while another
+  group holds it (rules 1, 3 and 5). Those minutes still count toward its length. They get no line
+  for the changeover, not even a free one, in the bills or in the timeline.
+- In time that the group itself holds or canceled, its changeover is charged in place of idle time
+  or a fee. So that minute costs the same whether it's kept or canceled (rule 6).
+- Where two groups' changeovers overlap in time that nobody holds, the group that left last pays.
+- A bill's changeover lines come after its overruns and before its cancellation fees, with staffed
+  first. Each covers all of the group's visits.
 - A cancellation fee is a share of the idle rate, which is what a no-show pays.
 - A canceled minute's notice is the number of working days whose staffed hours lie wholly between
   the cancellation and the start of that minute. So notice goes up as a shift closes, whether or not
@@ -60,10 +70,11 @@
 - A caller who builds `Records` may repeat an id. A tie between such cancellations falls on the
   group whose name sorts last. A group's reservations with one id share their "filled again" line,
   and their "paid for by another cancellation" line.
-- A canceled minute is "filled again" only if a group holds it or is in the tunnel. If it stands
-  empty and another cancellation's fee is charged, it's "paid for by another cancellation".
+- A canceled minute is "filled again" only if a group holds it, is in the tunnel or pays for it as
+  changeover. If another cancellation's fee is charged, it's "paid for by another cancellation".
 - A canceled minute in a fault has no fee.
-- A fan run with nobody in the tunnel isn't charged as running. `--timeline` points it out.
+- A fan run with nobody in the tunnel isn't charged as running. `--timeline` points it out, even
+  during a changeover.
 - Each line is rounded once, and half a cent rounds up. Rules 6 and 9 are about each minute's price,
   so each line that's split can add a cent. Two idle minutes at 100.00 an hour cost 3.33, but if the
   second is canceled at a 100% fee, they're two lines of 1.67.
@@ -73,6 +84,8 @@
   even if its total is zero. Without `--month`, they cover the whole file.
 - A month starts when the file's clocks first reach its first day, even if they then go back to the
   day before. A minute belongs to the month in which it starts.
+- `--month` refuses 1899-12 and 2200-01, though an offset or a changeover can put some of a file's
+  hours there. The library bills those months, and a change in 1899-12 is corrected like any other.
 - A correction compares just a month's totals, so a change that leaves the total alone gives none.
 - With `--month`, a bill that's too large to add up in any one month refuses the file, as a mistake
   does. `--timeline` adds up nothing, so it isn't refused for that.
@@ -95,3 +108,5 @@
   - a time with no offset that a clock change skips or repeats
   - a negative rate, a fee outside 0 to 100%, a tier with `notice_under` below 1, two fees for the
     same notice, or a higher fee for longer notice
+  - a `changeover_minutes` that isn't a whole number from 0 to 1440, written with no point or
+    exponent
