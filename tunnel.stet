@@ -54,6 +54,7 @@ pub type Money = tariff.Money
 pub type FeeScale = tariff.FeeScale
 pub type FeeTier = tariff.FeeTier
 pub type Percent = tariff.Percent
+pub type ChangeoverMinutes = tariff.ChangeoverMinutes
 
 // The timeline, from `Records.stretches`.
 pub type Stretch = timeline.Stretch

@@ -1,4 +1,4 @@
-// Reads the manager's records from JSON. examples/march.json has every field.
+// Reads the manager's records from JSON, such as examples/march.json.
 import json { Json }
 import time
 import tzdata

@@ -148,3 +148,19 @@ test "a mistake in the settings is refused, with its place" {
   expect mistake(`"faults"`, `faults`)
     == ": must be JSON, but has a syntax error at line 36, column 3"
 }
+
+fn with_changeover(value: Str) -> List<u8> {
+  example.replace(`"cancellation_fees"`, "\"changeover_minutes\": {value}, \"cancellation_fees\"")
+}
+
+test "a changeover lasts from 0 to 1440 minutes, and 0 if it's left out" {
+  minutes = each(0, 1, 1440)
+  expect read(with_changeover("{minutes}")).tariff.changeover_minutes == minutes
+  expect read(example).tariff.changeover_minutes == 0
+}
+
+test "any other changeover is refused, by its field's name" {
+  value =
+    each("-1", "1441", "0.5", "30.5", "1e30", "99999999999999999999", `"30"`, `""`, "true", "null")
+  expect read(with_changeover(value)) fails Invalid { path: "tariff.changeover_minutes", .. }
+}

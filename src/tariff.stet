@@ -15,7 +15,15 @@ pub data FeeTier { notice_under: Int, percent: Percent }
 pub type FeeScale = List<FeeTier>
   where is_falling(it), "a tier can't have a lower fee than one for the same or longer notice"
 
-pub data Tariff { staffed: Rates, unstaffed: Rates, cancellation_fees: FeeScale }
+// How long the crew takes to put the test section back in order, after a group leaves.
+pub type ChangeoverMinutes = Int where 0 <= it <= 1440
+
+pub data Tariff {
+  staffed: Rates,
+  unstaffed: Rates,
+  cancellation_fees: FeeScale,
+  changeover_minutes: ChangeoverMinutes = 0,
+}
 
 fn is_falling(tiers: [FeeTier]) -> Bool {
   tiers.all(a => tiers.all(b => a.notice_under > b.notice_under or a.percent >= b.percent))
