@@ -431,7 +431,8 @@ fn use_order(use: Use) -> (Int, Text, Int) {
     :idle => (2, "", 0)
     :overrun_setup => (3, "", 0)
     :overrun_running => (4, "", 0)
-    :canceled(part) => (5, part.reservation, part.notice_days)  // A later part has more notice.
+    :changeover => (5, "", 0)
+    :canceled(part) => (6, part.reservation, part.notice_days)  // A later part has more notice.
   }
 }
 

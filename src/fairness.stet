@@ -35,7 +35,7 @@ pub proof fn canceling_earlier_never_costs_more(
   same_but_for_one(later, earlier, index, minute)
   group = charge.group
   match charge.use {
-    :setup | :running | :idle => is_no_cheaper(later, charge, charge, minute)
+    :setup | :running | :idle | :changeover => is_no_cheaper(later, charge, charge, minute)
     :overrun_setup => {
       use: rules.Use = if promises.holds(later, group, minute) { :setup } else { :overrun_setup }
       is_no_cheaper(later, Charge { group, use }, charge, minute)

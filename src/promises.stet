@@ -1,6 +1,6 @@
 // What the groups and the facility are promised about each minute, in terms of the manager's own
 // records. `Records.stretches` and `bills.of` are proved to keep these. Nothing here runs.
-import ./records { Records, Reservation }
+import ./records { Occupancy, Records, Reservation }
 import ./rules { Cancellation, Charge, Item, outranks }
 import ./spans { Span }
 import ./tariff { Percent, Tariff }
@@ -36,6 +36,33 @@ pub spec fn holds(records: Records, group: Text, minute: Int) -> Bool {
 pub spec fn is_taken(records: Records, minute: Int) -> Bool {
   (any stay in records.occupancy { stay.span.has(minute) })
     or (any reservation in records.reservations { is_held(reservation, minute) })
+}
+
+// Whether a minute is within a changeover's length of the stay's end.
+pub spec fn is_just_after(records: Records, stay: Occupancy, minute: Int) -> Bool {
+  stay.span.to <= minute < stay.span.to + records.tariff.changeover_minutes
+}
+
+// Whether a group has just left the tunnel empty, outside a fault, and either holds the minute, or
+// was the last to leave and nobody holds it.
+pub spec fn owes_changeover(records: Records, group: Text, minute: Int) -> Bool {
+  not is_faulty(records, minute)
+    and (every stay in records.occupancy { not stay.span.has(minute) })
+    and any stay in records.occupancy {
+      stay.group == group
+        and is_just_after(records, stay, minute)
+        and (holds(records, group, minute)
+          or (not is_taken(records, minute) and is_latest(records, stay, minute)))
+    }
+}
+
+// Whether no stay that has begun by this minute ends later than `stay`.
+pub spec fn is_latest(records: Records, stay: Occupancy, minute: Int) -> Bool {
+  every other in records.occupancy { minute < other.span.from or other.span.to <= stay.span.to }
+}
+
+pub spec fn is_changeover(records: Records, minute: Int) -> Bool {
+  any group: Text { owes_changeover(records, group, minute) }
 }
 
 // Whether no two groups hold a minute, and no two are in the tunnel for it.
@@ -99,10 +126,12 @@ pub spec fn is_canceled(records: Records, terms: Cancellation, minute: Int) -> B
   }
 }
 
-// Whether any group reserved a minute, canceled or not, or was in the tunnel for it.
+// Whether any group reserved a minute, canceled or not, was in the tunnel for it, or owes for it as
+// changeover.
 pub spec fn is_claimed(records: Records, minute: Int) -> Bool {
   (any stay in records.occupancy { stay.span.has(minute) })
     or (any reservation in records.reservations { reservation.span.has(minute) })
+    or is_changeover(records, minute)
 }
 
 // Whether a group owes this charge for a minute. This is the whole rule, and the functions below it
@@ -116,13 +145,17 @@ pub spec fn owes(records: Records, charge: Charge, minute: Int) -> Bool {
     :running => is_in and is_holder and is_running
     :overrun_setup => is_in and not is_holder and not is_running
     :overrun_running => is_in and not is_holder and is_running
-    :idle => is_holder and every stay in records.occupancy { not stay.span.has(minute) }
+    :idle => is_holder
+      and not owes_changeover(records, charge.group, minute)
+      and every stay in records.occupancy { not stay.span.has(minute) }
+    :changeover => owes_changeover(records, charge.group, minute)
     :canceled(terms) => terms.group == charge.group and owes_fee(records, terms, minute)
   }
 }
 
 pub spec fn owes_fee(records: Records, terms: Cancellation, minute: Int) -> Bool {
   not is_taken(records, minute)
+    and not is_changeover(records, minute)
     and is_canceled(records, terms, minute)
     and terms.percent > 0
     and every other: Cancellation {
@@ -154,6 +187,7 @@ pub spec fn rate_owed(tariff: Tariff, item: Item) -> Int {
     :overrun_setup => rates.setup.units
     :overrun_running => rates.running.units
     :idle => rates.idle.units
+    :changeover => rates.setup.units
     :canceled(_) => rates.idle.units
   }
 }
@@ -217,6 +251,9 @@ pub spec fn names_the_use(records: Records, charge: Charge?, minute: Int) -> Boo
       :overrun_setup => is_in and not is_holder and not is_running
       :overrun_running => is_in and not is_holder and is_running
       :idle => not is_in and is_holder
+      :changeover => not is_in and any stay in records.occupancy {
+        stay.group == paid.group and is_just_after(records, stay, minute)
+      }
       :canceled(_) => true
     }
   }

@@ -4,7 +4,7 @@ part lemmas/parts, lemmas/scenes
 import ./calendar { Calendar, Month }
 import ./promises
 import ./rules { Cancellation, Charge, Scene }
-import ./spans { Minute, Span }
+import ./spans { Minute, Span, all_time }
 import ./tariff { Tariff }
 import ./timeline { Clash, Fact, Mark, Stretch, is_marked, shows }
 
@@ -133,14 +133,22 @@ spec fn is_covered(marks: [Mark], minute: Int) -> Bool {
 }
 
 fn Records.marks(self) -> List<Mark> {
-  claim every minute: Int { agree(self, result, minute) }
+  claim if succeeds {
+    every minute: Int { agree(self, result, minute) }
+  }
 
   held = @held_marks()
   canceled = @canceled_marks()
   stays = @occupancy.map(stay => Mark { span: stay.span, fact: :occupied(stay.group) })
   fans = @fan_runs.map(span => Mark { span, fact: :fan_on })
   faults = @faults.map(span => Mark { span, fact: :fault })
-  recorded = held + canceled + stays + fans + faults
+  changeovers = if @tariff.changeover_minutes > 0 {
+    @changeover_marks(held + stays + faults)
+  } else {
+    []
+  }
+
+  recorded = held + canceled + stays + fans + faults + changeovers
   prove every minute: Int {
     if promises.is_claimed(self, minute) { is_covered(recorded, minute) }
   }
@@ -214,6 +222,28 @@ fn Records.canceled_marks(self) -> List<Mark> {
   }
 
   @reservations.flat_map(reservation => @given_up(reservation))
+}
+
+// Returns marks for just the minutes of each changeover that are charged, so that the rest don't
+// cut the timeline. `prior` has the holds, stays and faults, which a changeover has to fit around.
+fn Records.changeover_marks(self, take prior: List<Mark>) -> List<Mark> {
+  // This only makes the timeline go on after the last record. Its staffing isn't used.
+  endless = Mark { span: all_time, fact: :staffed }
+  stretches = timeline.lay_out(prior + [endless])
+  var marks = List<Mark>(), left_at = Map<Text, Minute>(), last_to_leave: Text? = none
+  for stretch in stretches {
+    if stretch.scene.occupant is some(group) {
+      left_at[group] = stretch.span.to
+      last_to_leave = group
+    }
+
+    group = stretch.scene.changeover_candidate(last_to_leave) else continue
+    from = left_at.get(group) else continue
+    span = stretch.span.part(from, from + @tariff.changeover_minutes) else continue
+    marks.push(Mark { span, fact: :changeover(group) })
+  }
+
+  marks
 }
 
 fn Records.staffing(self, recorded: [Mark]) -> List<Mark> {

@@ -122,6 +122,7 @@ fn use_label(use: Use) -> Text {
     :overrun_setup => "Overrun setup"
     :overrun_running => "Overrun running"
     :idle => "Idle"
+    :changeover => "Changeover"
     :canceled(cancellation) => "{with_notice(cancellation)}, {cancellation.percent}% fee"
   }
 }

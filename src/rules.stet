@@ -30,10 +30,18 @@ pub data Scene {
   holder: Text? = none,                    // The group that has it reserved, and hasn't canceled.
   occupant: Text? = none,                  // The group that's in the tunnel.
   cancellations: List<Cancellation> = [],  // The reservations of it that were given up.
+  changeover: Text? = none,                // The group that has just left, and pays for the crew.
 }
 
 // What a group pays for. An overrun is any time in the tunnel that the group doesn't hold.
-pub type Use = setup | running | overrun_setup | overrun_running | idle | canceled(Cancellation)
+pub type Use =
+  | setup
+  | running
+  | overrun_setup
+  | overrun_running
+  | idle
+  | changeover
+  | canceled(Cancellation)
 
 // Why a group doesn't pay for time that it reserved or was in the tunnel for. Each has one line of
 // a bill. The last two hold just a reservation's id, since they don't depend on its fee.
@@ -54,7 +62,7 @@ pub fn Use.rate(self, rates: Rates) -> Rate {
   claim if self is :canceled(_) { result == rates.idle }
 
   match self {
-    :setup | :overrun_setup => rates.setup
+    :setup | :overrun_setup | :changeover => rates.setup
     :running | :overrun_running => rates.running
     :idle | :canceled(_) => rates.idle
   }
@@ -72,6 +80,12 @@ table occupant_use(is_holder: Bool, is_fan_on: Bool) -> Use {
   false | true  => :overrun_running
 }
 
+// Returns the only group that may be charged for a changeover in this minute. Nobody pays during a
+// fault, and an occupant or a holder pays for the minute itself, so no other group can.
+internal fn Scene.changeover_candidate(self, last_to_leave: Text?) -> Text? {
+  if @has_fault or @occupant is not none { none } else { @holder else last_to_leave }
+}
+
 // Returns the minute's only charge, if it has one.
 pub fn Scene.charge(self) -> Charge? {
   // What must never happen.
@@ -80,6 +94,7 @@ pub fn Scene.charge(self) -> Charge? {
   claim if result is some(charge) and charge.use is :canceled(paid) {
     @occupant is none
       and @holder is none
+      and @changeover is none
       and @cancellations.has(paid)
       and charge.group == paid.group
   }
@@ -90,10 +105,14 @@ pub fn Scene.charge(self) -> Charge? {
   }
 
   claim if not @has_fault and @occupant is none and @holder is some(group) {
-    result == Charge { group, use: :idle }
+    result == Charge { group, use: if @changeover == group { :changeover } else { :idle } }
   }
 
-  claim if not @has_fault and @occupant is none and @holder is none {
+  claim if not @has_fault and @occupant is none and @holder is none and @changeover is some(group) {
+    result == Charge { group, use: :changeover }
+  }
+
+  claim if not @has_fault and @occupant is none and @holder is none and @changeover is none {
     match result {
       none => @cancellations.all(other => other.percent == 0)
       some(charge) => charge.use is :canceled(paid)
@@ -108,7 +127,8 @@ pub fn Scene.charge(self) -> Charge? {
     return Charge { group, use: occupant_use(@holder == group, @is_fan_on) }
   }
 
-  if @holder is some(group) { return Charge { group, use: :idle } }
+  if @holder is some(group) and @changeover != group { return Charge { group, use: :idle } }
+  if @changeover is some(group) { return Charge { group, use: :changeover } }
   dearest = try @cancellations.max_by(each => {
     (each.percent, each.at, each.reservation[..], each.group[..], each.notice_days)
   })
@@ -120,7 +140,7 @@ pub fn Scene.charge(self) -> Charge? {
 // Whether what a waiver tells its group about the minute is so.
 spec fn Scene.bears_out(self, waiver: Waiver) -> Bool {
   group = waiver.group
-  is_taken = @occupant is not none or @holder is not none
+  is_taken = @occupant is not none or @holder is not none or @changeover is not none
   match waiver.reason {
     :fault => @has_fault
       and (@occupant == group or @holder == group or @cancellations.any(own => own.group == group))
@@ -158,7 +178,7 @@ pub fn Scene.waivers(self) -> List<Waiver> {
       waivers.add(Waiver { group, reason: :canceled_in_time(cancellation) })
     } else if @has_fault {
       waivers.add(Waiver { group, reason: :fault })
-    } else if @holder is not none or @occupant is not none {
+    } else if @holder is not none or @occupant is not none or @changeover is not none {
       waivers.add(Waiver { group, reason: :filled_again(cancellation.reservation) })
     } else if charged != Use.canceled(cancellation) {
       waivers.add(Waiver { group, reason: :other_fee_charged(cancellation.reservation) })

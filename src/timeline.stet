@@ -2,7 +2,14 @@
 import ./rules { Cancellation, Scene }
 import ./spans { Minute, Span }
 
-pub type Fact = staffed | fault | fan_on | held(Text) | occupied(Text) | canceled(Cancellation)
+pub type Fact =
+  | staffed
+  | fault
+  | fan_on
+  | held(Text)
+  | occupied(Text)
+  | changeover(Text)
+  | canceled(Cancellation)
 
 // A fact, and when it's true.
 pub data Mark { span: Span, fact: Fact }
@@ -25,6 +32,7 @@ pub spec fn shows(scene: Scene, fact: Fact) -> Bool {
     :fan_on => scene.is_fan_on
     :held(group) => scene.holder == group
     :occupied(group) => scene.occupant == group
+    :changeover(group) => scene.changeover == group
     :canceled(cancellation) => scene.cancellations.has(cancellation)
   }
 }
@@ -211,6 +219,7 @@ fn scene_of(active: [Mark], at: Minute) -> Scene {
       :fan_on => scene.is_fan_on = true
       :held(group) => scene.holder = only_group(scene.holder, group, :both_hold, at)
       :occupied(group) => scene.occupant = only_group(scene.occupant, group, :both_occupy, at)
+      :changeover(group) => scene.changeover = group
       :canceled(cancellation) => scene.cancellations.push(cancellation)
     }
   }
