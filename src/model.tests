@@ -83,6 +83,16 @@ fn cancellations(world: World, shifts: [Shift]) -> List<Part> {
     .reversed()
 }
 
+// Returns the groups whose changeovers have this minute, in the order that they left. A group
+// doesn't leave at the end of a stay that another of its own carries on.
+fn changeovers_at(world: World, minute: Int) -> List<Text> {
+  world.stays
+    .filter(stay => 0 <= minute - stay.to < world.changeover)
+    .filter(stay => not world.stays.any(next => next.group == stay.group and next.covers(stay.to)))
+    .sorted_by(stay => stay.to)
+    .map(stay => stay.group)
+}
+
 // Returns each line that gets this minute.
 fn lines_at(world: World, shifts: [Shift], canceled: [Part], minute: Int) -> List<Line> {
   (prices, staffing) = if shifts.any(shift => shift.first <= minute <= shift.last) {
@@ -94,6 +104,7 @@ fn lines_at(world: World, shifts: [Shift], canceled: [Part], minute: Int) -> Lis
   holder = world.bookings.first_where(each => each.is_live(minute))?.group
   occupant = world.stays.first_where(each => each.covers(minute))?.group
   is_faulty = world.faults.any(each => each.covers(minute))
+  leavers = changeovers_at(world, minute)
 
   var lines = List<Line>()
   if occupant is some(group) {
@@ -110,11 +121,17 @@ fn lines_at(world: World, shifts: [Shift], canceled: [Part], minute: Int) -> Lis
   if holder is some(group) and occupant != group {
     if is_faulty {
       lines.push(Line { group, name: "fault" })
+    } else if occupant is none and leavers.has(group) {
+      lines.push(Line { group, name: "changeover {staffing}", rate: prices.setup })
     } else if occupant is none {
       lines.push(Line { group, name: "idle {staffing}", rate: prices.idle })
     } else {
       lines.push(Line { group, name: "displaced" })
     }
+  }
+
+  if not is_faulty and holder is none and occupant is none and leavers.last() is some(group) {
+    lines.push(Line { group, name: "changeover {staffing}", rate: prices.setup })
   }
 
   var has_fee = false
@@ -126,7 +143,7 @@ fn lines_at(world: World, shifts: [Shift], canceled: [Part], minute: Int) -> Lis
       lines.push(Line { group, name: "in time {terms}" })
     } else if is_faulty {
       lines.push_unique(Line { group, name: "fault" })
-    } else if holder is not none or occupant is not none {
+    } else if holder is not none or occupant is not none or not leavers.is_empty() {
       lines.push(Line { group, name: "filled {each.booking.id}" })
     } else if has_fee {
       lines.push(Line { group, name: "outranked {each.booking.id}" })
@@ -307,8 +324,19 @@ test "the drawn worlds have every kind of line, and half a cent to round" {
   }
 
   kinds = [
-    ": setup", ": running", "overrun_setup", "overrun_running", "idle", "fee", "fault", "displaced",
-    "in time", "filled", "outranked",
+    ": setup",
+    ": running",
+    "overrun_setup",
+    "overrun_running",
+    "idle",
+    "fee",
+    "fault",
+    "displaced",
+    "in time",
+    "filled",
+    "outranked",
+    "changeover staffed",
+    "changeover unstaffed",
   ]
   expect kinds.all(kind => names.contains(kind))
   expect has_half_cent
@@ -322,6 +350,46 @@ test "the drawn worlds have cancellations with two fees, and with a fee and a fr
 
   expect fees.any(percents => percents.count(percent => percent > 0) > 1)
   expect fees.any(percents => percents.size > 1 and percents.has(0))
+}
+
+test "the drawn worlds have changeovers that meet each kind of record, and a month's end" {
+  var met = Set<Text>()
+  for seed in 0..100 {
+    world = draw_world(u64(seed))
+    for _, span in months_of(world) {
+      if not changeovers_at(world, span.from).is_empty() { met.add("month") }
+    }
+
+    for stay in world.stays {
+      leavers = changeovers_at(world, stay.to)
+      if not leavers.has(stay.group) { continue }
+      if world.stays.any(each => each.covers(stay.to)) {
+        met.add("occupant")
+      } else if world.faults.any(each => each.covers(stay.to)) {
+        met.add("fault")
+      } else {
+        for booking in world.bookings.filter(each => each.covers(stay.to)) {
+          kind = if booking.is_live(stay.to) { "held" } else { "canceled" }
+          other = if leavers.has(booking.group) { "an earlier leaver" } else { "another" }
+          met.add(
+            if booking.group == stay.group { "{kind} by itself" } else { "{kind} by {other}" }
+          )
+        }
+      }
+    }
+  }
+
+  expect met.keys().sorted() == [
+    "canceled by an earlier leaver",
+    "canceled by another",
+    "canceled by itself",
+    "fault",
+    "held by an earlier leaver",
+    "held by another",
+    "held by itself",
+    "month",
+    "occupant",
+  ]
 }
 
 test "the drawn worlds have night shifts, round-the-clock shifts and every place" {

@@ -48,6 +48,7 @@ pub data World {
   staffed: Prices,
   unstaffed: Prices,
   tiers: List<FeeTier>,
+  changeover: Int = 0,
   bookings: List<Event> = [],
   stays: List<Event> = [],
   fans: List<Event> = [],
@@ -164,7 +165,24 @@ pub fn draw_world(seed: u64) -> World {
 
   for _ in 0..rng.below(8) { world.fans.push(draw_event(edit rng, middle, 12)) }
   for _ in 0..rng.below(4) { world.faults.push(draw_event(edit rng, middle, 12)) }
+  if rng.below(3) > 0 { add_changeovers(edit rng, edit world) }
   world
+}
+
+// Short stays soon after others make visits of several stays, and changeovers that overlap. Some
+// fall in time that the earlier group still holds.
+fn add_changeovers(edit rng: Rng, edit world: World) {
+  any_length = draw_minutes(edit rng, 24)
+  world.changeover = pick(edit rng, [1, hour, day, any_length, any_length])
+  for number in 0..rng.below(4) {
+    earlier = rng.choice(world.stays) else return
+    booking = Event { ..earlier, to: earlier.to + 3 * hour, id: "S{number}" }
+    if rng.below(2) == 0 and not clashes(world.bookings, booking) { world.bookings.push(booking) }
+    from = earlier.to + draw_minutes(edit rng, 2)
+    to = from + max(1, draw_minutes(edit rng, 2))
+    stay = Event { group: pick(edit rng, ["a", "b", "c"]), from, to }
+    if not clashes(world.stays, stay) { world.stays.push(stay) }
+  }
 }
 
 // Adds a booking or a stay, which may clash. Many overlap another by one minute, or only touch it.
@@ -182,14 +200,15 @@ pub fn draw_careless_world(seed: u64) -> World {
   world
 }
 
-// The same facility's file at another time. Records may be gone or new, and a rate or the staffing
-// may differ. Now and then it's another world altogether.
+// The same facility's file at another time. Records may be gone or new, and a rate, the staffing or
+// the changeover may differ. Now and then it's another world altogether.
 pub fn draw_revision(edit rng: Rng, world: World) -> World {
   var revised = copy world
   match rng.below(8) {
     0 => return draw_world(u64(rng.below(1000)))
     1 => revised.staffed = draw_prices(edit rng)
     2 => revised.staffing = draw_staffing(edit rng, world.place)
+    3 => revised.changeover = draw_minutes(edit rng, 24)
     else => revised.faults.push(draw_event(edit rng, world.middle, 30))
   }
 
@@ -219,6 +238,7 @@ pub fn World.records(self) -> Records {
       staffed: @staffed.rates(),
       unstaffed: @unstaffed.rates(),
       cancellation_fees: @tiers,
+      changeover_minutes: @changeover,
     },
     reservations: @bookings.map(each => Reservation {
       id: each.id,
@@ -287,6 +307,7 @@ pub fn World.json(self) -> Text {
     ("staffed", @staffed.json()),
     ("unstaffed", @unstaffed.json()),
     ("cancellation_fees", array(fees)),
+    ("changeover_minutes", "{@changeover}"),
   ])
 
   object([

@@ -58,6 +58,16 @@ test "records are built by hand, and have bills and a timeline" {
   expect scene.waivers().map(waiver => waiver.group) == ["a"]
 }
 
+test "records that are built by hand may have a changeover" {
+  var records = by_hand()
+  minutes: tunnel.ChangeoverMinutes = 45
+  records.tariff.changeover_minutes = minutes
+
+  // The first 30 minutes are still held by a.
+  line = tunnel.bills_for(records)[1].charged[1]
+  expect (line.use, line.minutes, line.amount) == (:changeover, 15, 5.00)
+}
+
 test "a month is invoiced, corrected and written for accounts" {
   records = tunnel.read(example)
   march = tunnel.Month { year: 2027, month: 3 }

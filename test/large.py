@@ -17,26 +17,31 @@ def span(start, end, **more):
     return {"from": at(start), "to": at(end), **more}
 
 
-def file_with(records):
+def file_with(changeover_minutes=0, **records):
     rates = {"setup": 20, "running": 50, "idle": 10}
     return json.dumps({
         "time_zone": "UTC",
         "staffing": {"working_days": ["mon", "tue", "wed", "thu", "fri"], "opens": "08:00", "closes": "18:00"},
-        "tariff": {"staffed": rates, "unstaffed": rates, "cancellation_fees": [{"notice_under": 5, "percent": 50}]},
+        "tariff": {
+            "staffed": rates,
+            "unstaffed": rates,
+            "cancellation_fees": [{"notice_under": 5, "percent": 50}],
+            "changeover_minutes": changeover_minutes,
+        },
         **records,
     })
 
 
 def totals(*options, **records):
     done = subprocess.run(
-        [os.environ["PROGRAM"], *options, "-"], input=file_with(records), stdout=subprocess.PIPE, text=True, check=True
+        [os.environ["PROGRAM"], *options, "-"], input=file_with(**records), stdout=subprocess.PIPE, text=True, check=True
     )
     return [line.split()[-1] for line in done.stdout.splitlines() if line.startswith("  Total")]
 
 
 def corrected_totals(month, today, billed):
     with tempfile.NamedTemporaryFile("w") as old:
-        old.write(file_with(billed))
+        old.write(file_with(**billed))
         old.flush()
         return totals("--month", month, "--billed", old.name, **today)
 
@@ -54,6 +59,10 @@ def a_century_of_busy_days():
     found = totals(**records)
     daily = [20 + 4 * 50, 50 + 2 * 20 + 10, 2 * 5]
     assert found == [f"{amount * len(days)}.00" for amount in daily], found
+
+    # b's changeover takes its idle hour and c's canceled time, and goes on until a is back. The last has a whole day.
+    found = totals(changeover_minutes=1440, **records)
+    assert found == [f"{daily[0] * len(days)}.00", f"{(daily[1] - 10 + 15 * 20) * len(days) + 9 * 20}.00", "0.00"], found
 
     # Every fault was logged late, so b gets back an hour of running for each day before this month.
     earlier = (datetime(2100, 10, 1) - START).days
@@ -79,6 +88,16 @@ def a_thousand_cancellations_of_the_same_time():
     assert found == [f"{charged_hours * 5}.00"], found
 
 
+def the_longest_changeovers_after_the_shortest_stays():
+    found = totals(
+        changeover_minutes=1440,
+        occupancy=[span(i / 30, (2 * i + 1) / 60, group=f"g{i % 1000:03}") for i in range(90_000)],
+    )
+    # Each group has 90 minutes in the tunnel, and one after each. The last to leave has 1,439 more.
+    assert found == ["60.00"] * 999 + ["539.67"], found
+
+
 a_century_of_busy_days()
 the_longest_reservations_through_all_the_years()
 a_thousand_cancellations_of_the_same_time()
+the_longest_changeovers_after_the_shortest_stays()
