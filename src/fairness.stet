@@ -10,13 +10,60 @@ import ./promises {
 import ./records { Records, Reservation }
 import ./rules { Cancellation, Charge, Item, outranks }
 import ./tariff
-import ./spans { Minute }
+import ./spans { Minute, all_time }
 
 pub proof fn no_minute_is_owed_twice(records: Records, a: Charge, b: Charge, minute: Int) {
   require promises.is_undisputed(records, minute),
     owes(records, a, minute),
     owes(records, b, minute)
   claim a == b
+}
+
+// A group pays for changeover only while it's out of the tunnel, and within that many minutes of
+// being in it.
+pub proof fn changeover_follows_leaving(records: Records, group: Text, minute: Int) {
+  require owes(records, Charge { group, use: :changeover }, minute)
+  claim not occupies(records, group, minute)
+  claim any earlier in minute - records.tariff.changeover_minutes..minute {
+    occupies(records, group, earlier)
+  }
+
+  prove every stay in records.occupancy { occupies(records, stay.group, stay.span.to - 1) }
+}
+
+pub proof fn no_minutes_means_no_changeover(records: Records, minute: Int) {
+  require records.tariff.changeover_minutes == 0
+  claim not promises.is_changeover(records, minute)
+}
+
+// The facility loses no minute of a changeover, except to a fault or to a group that pays for it.
+pub proof fn untaken_time_after_a_stay_is_changeover(records: Records, minute: Int) {
+  require not is_taken(records, minute), not promises.is_faulty(records, minute)
+  claim every stay in records.occupancy {
+    if all_time.has(minute) and promises.is_just_after(records, stay, minute) {
+      promises.is_changeover(records, minute)
+    }
+  }
+
+  ended = records.occupancy.filter(stay => stay.span.to <= minute)
+  if ended.max_by(stay => (stay.span.to, stay.group[..])) is some(last) {
+    prove promises.is_latest(records, last, minute)
+    prove if all_time.has(minute) and promises.is_just_after(records, last, minute) {
+      promises.owes_changeover(records, last.group, minute)
+    }
+  }
+}
+
+// Nobody pays for another group's empty reservation, as changeover or as anything else.
+pub proof fn only_the_holder_pays_for_empty_time(
+  records: Records,
+  holder: Text,
+  charge: Charge,
+  minute: Int,
+) {
+  require promises.is_undisputed(records, minute), promises.holds(records, holder, minute)
+  require owes(records, charge, minute), not occupies(records, charge.group, minute)
+  claim charge.group == holder
 }
 
 // If a group cancels a reservation earlier, or cancels one that it kept, then each minute that it
@@ -50,6 +97,8 @@ pub proof fn canceling_earlier_never_costs_more(
       is_no_cheaper(later, Charge { group, use }, charge, minute)
     }
     :canceled(terms) => if is_held(later.reservations[index], minute) {
+      // A fee is owed, so no group has just left, and the holder would have paid for idle time.
+      untaken_time_after_a_stay_is_changeover(earlier, minute)
       is_no_cheaper(later, Charge { group, use: :idle }, charge, minute)
     } else {
       fee_is_no_higher(later, earlier, index, terms, minute)

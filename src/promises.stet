@@ -2,7 +2,7 @@
 // records. `Records.stretches` and `bills.of` are proved to keep these. Nothing here runs.
 import ./records { Occupancy, Records, Reservation }
 import ./rules { Cancellation, Charge, Item, outranks }
-import ./spans { Span }
+import ./spans { Span, all_time }
 import ./tariff { Percent, Tariff }
 import ./timeline { Clash }
 
@@ -46,7 +46,9 @@ pub spec fn is_just_after(records: Records, stay: Occupancy, minute: Int) -> Boo
 // Whether a group has just left the tunnel empty, outside a fault, and either holds the minute, or
 // was the last to leave and nobody holds it.
 pub spec fn owes_changeover(records: Records, group: Text, minute: Int) -> Bool {
-  not is_faulty(records, minute)
+  opaque
+  all_time.has(minute)
+    and not is_faulty(records, minute)
     and (every stay in records.occupancy { not stay.span.has(minute) })
     and any stay in records.occupancy {
       stay.group == group
@@ -56,9 +58,12 @@ pub spec fn owes_changeover(records: Records, group: Text, minute: Int) -> Bool 
     }
 }
 
-// Whether no stay that has begun by this minute ends later than `stay`.
+// Whether no stay that has begun by this minute ends later than `stay`. Two groups can only tie in
+// records that are refused, and their names decide so that the rule has one answer even there.
 pub spec fn is_latest(records: Records, stay: Occupancy, minute: Int) -> Bool {
-  every other in records.occupancy { minute < other.span.from or other.span.to <= stay.span.to }
+  every other in records.occupancy {
+    minute < other.span.from or (other.span.to, other.group[..]) <= (stay.span.to, stay.group[..])
+  }
 }
 
 pub spec fn is_changeover(records: Records, minute: Int) -> Bool {

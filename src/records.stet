@@ -1,5 +1,5 @@
 // What the facility manager recorded, and the timeline that follows from it.
-part lemmas/parts, lemmas/scenes
+part lemmas/changeovers, lemmas/parts, lemmas/scenes
 
 import ./calendar { Calendar, Month }
 import ./promises
@@ -119,6 +119,10 @@ spec fn agree(records: Records, marks: [Mark], minute: Int) -> Bool {
     and (every group: Text {
       is_marked(marks, :occupied(group), minute) == promises.occupies(records, group, minute)
     })
+    and (every group: Text {
+      is_marked(marks, :changeover(group), minute)
+        == promises.owes_changeover(records, group, minute)
+    })
     and (every terms: Cancellation {
       is_marked(marks, :canceled(terms), minute) == promises.is_canceled(records, terms, minute)
     })
@@ -136,6 +140,9 @@ fn Records.marks(self) -> List<Mark> {
   claim if succeeds {
     every minute: Int { agree(self, result, minute) }
   }
+
+  claim if succeeds { timeline.are_changeovers_apart(result) }
+  claim if fails Clash(clash) { promises.has_clash(self, clash) }
 
   held = @held_marks()
   canceled = @canceled_marks()
@@ -172,6 +179,12 @@ fn Records.marks(self) -> List<Mark> {
   prove every minute: Int {
     every group: Text {
       is_marked(all, :occupied(group), minute) == promises.occupies(self, group, minute)
+    }
+  }
+
+  prove every minute: Int {
+    every group: Text {
+      is_marked(all, :changeover(group), minute) == promises.owes_changeover(self, group, minute)
     }
   }
 
@@ -227,11 +240,51 @@ fn Records.canceled_marks(self) -> List<Mark> {
 // Returns marks for just the minutes of each changeover that are charged, so that the rest don't
 // cut the timeline. `prior` has the holds, stays and faults, which a changeover has to fit around.
 fn Records.changeover_marks(self, take prior: List<Mark>) -> List<Mark> {
-  // This only makes the timeline go on after the last record. Its staffing isn't used.
-  endless = Mark { span: all_time, fact: :staffed }
-  stretches = timeline.lay_out(prior + [endless])
+  proved require every minute: Int { has_priors(self, prior, minute) }
+  proved require every mark in prior { mark.fact is not :changeover(_) }
+  claim if succeeds { are_changeovers(self, result, all_time.to) }
+  claim if fails Clash(clash) { promises.has_clash(self, clash) }
+
+  // The extra mark only makes the timeline go on after the last record. Its staffing isn't used.
+  marks = prior + [Mark { span: all_time, fact: :staffed }]
+  prove every minute: Int { has_priors(self, marks, minute) }
+  prove marks[marks.size - 1].span == all_time
+  stretches = timeline.lay_out(marks)
+  proof all_time_is_unbroken(stretches)
+  prove every stretch in stretches {
+    every minute in stretch.span.from..stretch.span.to { shows_priors(self, stretch.scene, minute) }
+  } by {
+    scene_has_priors(self, marks, stretch.scene, minute)
+  }
+
+  @changeovers_in(stretches)
+}
+
+fn Records.changeovers_in(self, stretches: [Stretch]) -> List<Mark> {
+  proved require is_unbroken(stretches)
+  proved require every stretch in stretches {
+    every minute in stretch.span.from..stretch.span.to { shows_priors(self, stretch.scene, minute) }
+  }
+
+  claim are_changeovers(self, result, all_time.to)
+
   var marks = List<Mark>(), left_at = Map<Text, Minute>(), last_to_leave: Text? = none
-  for stretch in stretches {
+  for at, stretch in stretches {
+    invariant knows_leavers(self, left_at, last_to_leave, end_of(stretches, at))
+    invariant are_changeovers(self, marks, end_of(stretches, at))
+
+    proof stays_are_the_occupants(self, stretch)
+    prove every minute in stretch.span.from..stretch.span.to {
+      every group: Text {
+        promises.owes_changeover(self, group, minute)
+          == (stretch.scene.changeover_candidate(last_to_leave) == group
+            and left_at.get(group) is some(left)
+            and left <= minute < left + @tariff.changeover_minutes)
+      }
+    } by {
+      candidate_owes_changeover(self, left_at, last_to_leave, stretch, group, minute)
+    }
+
     if stretch.scene.occupant is some(group) {
       left_at[group] = stretch.span.to
       last_to_leave = group

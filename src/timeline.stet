@@ -53,8 +53,22 @@ pub spec fn is_faithful(stretch: Stretch, marks: [Mark]) -> Bool {
   }
 }
 
+// A scene has room for one group's changeover.
+pub spec fn are_changeovers_apart(marks: [Mark]) -> Bool {
+  every minute: Int {
+    every a: Text {
+      every b: Text {
+        if is_marked(marks, :changeover(a), minute) and is_marked(marks, :changeover(b), minute) {
+          a == b
+        }
+      }
+    }
+  }
+}
+
 // Returns stretches in order, from the first marked minute to the last.
 pub fn lay_out(marks: [Mark]) -> List<Stretch> {
+  proved require are_changeovers_apart(marks)
   claim if succeeds {
     every i in 0..result.size {
       every j in i + 1..result.size { result[i].span.to <= result[j].span.from }
@@ -110,6 +124,10 @@ pub fn lay_out(marks: [Mark]) -> List<Stretch> {
 
     prove every mark in marks {
       every minute in span.from..span.to { mark.span.has(minute) == mark.span.has(span.from) }
+    }
+
+    prove every mark in active {
+      if mark.fact is :changeover(group) { is_marked(marks, :changeover(group), span.from) }
     }
 
     stretch = Stretch { span, scene: scene_of(active, span.from) }
@@ -203,6 +221,12 @@ fn spans_between(edges: [Minute]) -> List<Span> {
 }
 
 fn scene_of(active: [Mark], at: Minute) -> Scene {
+  proved require every a in active {
+    every b in active {
+      if a.fact is :changeover(_) and b.fact is :changeover(_) { a.fact == b.fact }
+    }
+  }
+
   claim if succeeds {
     every fact: Fact {
       shows(result, fact) == any mark in active { mark.fact == fact }

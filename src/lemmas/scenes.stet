@@ -22,6 +22,11 @@ proof fn scene_is_recorded(records: Records, marks: [Mark], scene: Scene, minute
     (scene.occupant == group) == promises.occupies(records, group, minute)
   }
 
+  claim every group: Text {
+    (scene.changeover == group) == promises.owes_changeover(records, group, minute)
+  }
+
+  claim promises.is_changeover(records, minute) == (scene.changeover is not none)
   claim every terms: Cancellation {
     scene.cancellations.has(terms) == promises.is_canceled(records, terms, minute)
   }
@@ -44,6 +49,10 @@ proof fn scene_is_recorded(records: Records, marks: [Mark], scene: Scene, minute
 
   prove if scene.holder is some(group) {
     shows(scene, :held(group)) and promises.holds(records, group, minute)
+  }
+
+  prove if scene.changeover is some(group) {
+    shows(scene, :changeover(group)) and promises.owes_changeover(records, group, minute)
   }
 
   prove every stay in records.occupancy {
