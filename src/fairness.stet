@@ -47,7 +47,6 @@ pub proof fn untaken_time_after_a_stay_is_changeover(records: Records, minute: I
 
   ended = records.occupancy.filter(stay => stay.span.to <= minute)
   if ended.max_by(stay => (stay.span.to, stay.group[..])) is some(last) {
-    prove promises.is_latest(records, last, minute)
     prove if all_time.has(minute) and promises.is_just_after(records, last, minute) {
       promises.owes_changeover(records, last.group, minute)
     }

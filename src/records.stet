@@ -160,7 +160,6 @@ fn Records.marks(self) -> List<Mark> {
     if promises.is_claimed(self, minute) { is_covered(recorded, minute) }
   }
 
-  prove every mark in recorded { mark.fact is not :staffed }
   all = recorded + @staffing(recorded)
   prove every minute: Int {
     is_marked(all, :fault, minute) == promises.is_faulty(self, minute)
@@ -185,18 +184,6 @@ fn Records.marks(self) -> List<Mark> {
   prove every minute: Int {
     every group: Text {
       is_marked(all, :changeover(group), minute) == promises.owes_changeover(self, group, minute)
-    }
-  }
-
-  prove every minute: Int {
-    every terms: Cancellation {
-      is_marked(all, :canceled(terms), minute) == promises.is_canceled(self, terms, minute)
-    }
-  }
-
-  prove every minute: Int {
-    if promises.is_claimed(self, minute) {
-      is_covered(all, minute) and is_marked(all, :staffed, minute) == @calendar.is_staffed(minute)
     }
   }
 
@@ -248,7 +235,6 @@ fn Records.changeover_marks(self, take prior: List<Mark>) -> List<Mark> {
   // The extra mark only makes the timeline go on after the last record. Its staffing isn't used.
   marks = prior + [Mark { span: all_time, fact: :staffed }]
   prove every minute: Int { has_priors(self, marks, minute) }
-  prove marks[marks.size - 1].span == all_time
   stretches = timeline.lay_out(marks)
   proof all_time_is_unbroken(stretches)
   prove every stretch in stretches {

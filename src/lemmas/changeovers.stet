@@ -94,10 +94,6 @@ proof fn stays_are_the_occupants(records: Records, stretch: Stretch) {
       stretch.scene.occupant == stay.group
     }
   } by {
-    prove if stay.span.from < stretch.span.to {
-      shows_priors(records, stretch.scene, max(stay.span.from, stretch.span.from))
-    }
-
     prove if stretch.span.from < stay.span.to {
       promises.occupies(records, stay.group, max(stay.span.from, stretch.span.from))
     }
@@ -106,8 +102,6 @@ proof fn stays_are_the_occupants(records: Records, stretch: Stretch) {
   claim if stretch.scene.occupant is some(group) {
     promises.occupies(records, group, stretch.span.to - 1)
   }
-
-  prove shows_priors(records, stretch.scene, stretch.span.to - 1)
 }
 
 proof fn candidate_owes_changeover(
@@ -129,7 +123,6 @@ proof fn candidate_owes_changeover(
       and at <= minute < at + records.tariff.changeover_minutes)
 
   stays_are_the_occupants(records, stretch)
-  prove shows_priors(records, stretch.scene, minute)
   prove every each in records.reservations {
     if promises.is_held(each, minute) { promises.holds(records, each.group, minute) }
   }
