@@ -53,3 +53,55 @@ README.md or NOTES.md allows each of these, but each could hurt someone. The wor
   tiers. Each took under 3 s. 4,000 overlapping cancellations took 2 GB, as README.md warns.
 - The library from another project: the years 1 and 9998, months beyond them, repeated ids, and
   every record twice and in reverse.
+
+## 2027-01-07, second review, at 9242205
+One more small bug in names, and more gaps. The cases are set up as in the review above. No code has
+changed since, so its findings stand.
+
+### Bug: a Turkish name in capitals makes a second group
+- **Input:** examples/march.json with `"changeover_minutes": 30`, Bridges renamed "Akış" throughout,
+  and the last stay's group written in capitals, "AKIŞ". "İzmir" and "İZMİR" do the same.
+- **Right answer:** exit code 1, with `occupancy[2].group: is spelled "Akış" elsewhere`, as for
+  "Bridges" and "BRIDGES". NOTES.md refuses two names that differ only in case.
+- **What it did:** exit code 0, and two bills, of 3010.00 and 2900.00, where the group owes 5960.00.
+  Its own stay displaces it, and is called an overrun.
+
+### For the owner to decide
+The worst is first.
+
+1. **A skipped month is never invoiced, with no warning.** A owes 2000.00 for April. Invoice March,
+   and then May against March's copy, which is the last that was invoiced. That copy has A's April
+   reservation but not yet its stay, so May has "Correction for 2027-04" of 1000.00, which looks as
+   if April were caught up. The other 1000.00 is lost. README.md says to invoice every month in
+   turn, but not what happens otherwise.
+2. **A missing stay gives wrong bills, though the fan log shows it.** Remove the example's last
+   stay, and Bridges pays 3700.00 in place of 5900.00. If Bridges came without reservation R4, the
+   missing stay also makes Cycling pay 1070.00 in place of 720.00. Only `--timeline` says that the
+   fan ran with nobody in the tunnel, and the monthly routine never runs it. Should the bills warn?
+3. **A displaced group pays for the breaks in another's overrun.** A holds 08:00 to 12:00, and B
+   12:00 to 18:00. A stays until 15:00, but is logged out from 12:30 to 13:30. B gets in at 15:00,
+   and pays 100.00 of idle time for A's break. With one unbroken stay, it pays none. This strains
+   the spec's rule on overruns. Should README.md say that a stay lasts until the tunnel is cleared?
+4. **A holiday that's declared after a cancellation can give it a fee.** A holds 08:00 to 18:00, and
+   cancels at 2027-02-15T07:00, which is 10 working days ahead and free. Then 2027-02-26 is made a
+   holiday, and A pays 500.00. Clearing out old holidays the next year refunds that as a correction.
+   README.md warns that new staffing corrects earlier months, but doesn't name holidays.
+5. **An offset that no place has is accepted,** so a range of hours can pass for a time. End the
+   example's last stay at `2027-03-04T15:00-18:00`, and it's read as 10:00 the next day. Bridges
+   pays 6880.00 in place of 5900.00. README.md allows such slips, but this one could be caught.
+6. **Some early times inside the limits are refused, for a puzzling reason.** In Europe/Paris,
+   `1910-03-01T08:00` gets "must be a whole minute", as the clocks then weren't a whole number of
+   minutes from UTC. So does 1971 in Africa/Monrovia. The same time with `Z` is accepted.
+
+### What was tried, and held
+- 100 random years of twelve invoices in turn, through `--billed` and `--csv`, while records, rates,
+  the zone and the changeover changed. With 7,047 corrections, every group's year added up. Names
+  had quotes and line breaks, or looked like a bill's own lines.
+- Corrections at both ends of what `Money` can hold.
+- Repeated JSON keys, nulls, exponents, a byte-order mark, other encodings, and 45 forms of a time.
+- Repeated and empty options, a folder as a file, a file's name that isn't UTF-8, one pipe as both
+  files, closed streams, and slow pipes that don't block.
+- A million fan runs in random order, 109,000 holidays, 200,000 groups with corrections, very long
+  names, and five years of hourly bookings canceled at once. Each took under 4 s.
+- The library from another project, with 980 hand-made calendars: clocks that jump by up to two days
+  around a month's end, offsets with seconds, and shifts that open within a minute.
