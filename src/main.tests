@@ -685,3 +685,96 @@ test "a changeover is in a month's CSV, and in its corrections" with scenarios {
     expect run_billed("--month 2027-04 --csv", today, billed) == printed(expected)
   })
 }
+
+test "a group that overruns pays for the next one's wait" with scenarios {
+  records = `
+    "reservations": [
+      {"id": "R1", "group": "Airfoils", "from": "2027-03-01T08:00", "to": "2027-03-01T11:00"},
+      {"id": "R2", "group": "Bridges", "from": "2027-03-01T12:00", "to": "2027-03-01T16:00"}
+    ],
+    "occupancy": [
+      {"group": "Airfoils", "from": "2027-03-01T08:00", "to": "2027-03-01T12:00"},
+      {"group": "Bridges", "from": "2027-03-01T13:00", "to": "2027-03-01T16:00"}
+    ]
+    `
+  expected = """
+    Airfoils                      Hours    Rate   Amount
+      Setup, staffed               3:00  200.00   600.00
+      Overrun setup, staffed       1:00  200.00   200.00
+      Changeover, staffed          1:00  200.00   200.00
+      Total                                      1000.00
+
+    Bridges                       Hours    Rate   Amount
+      Setup, staffed               3:00  200.00   600.00
+      Changeover, staffed          1:00  200.00   200.00
+      Displaced by another group   1:00             free
+      Total                                       800.00
+
+    """
+  shown = """
+    From              To                Hours  Staffing  Group     What
+    2027-03-01 08:00  2027-03-01 11:00   3:00  staffed   Airfoils  Setup
+    2027-03-01 11:00  2027-03-01 12:00   1:00  staffed   Airfoils  Overrun setup
+    2027-03-01 12:00  2027-03-01 13:00   1:00  staffed   Airfoils  Changeover
+                                                         Bridges   Displaced by another group (free)
+    2027-03-01 13:00  2027-03-01 16:00   3:00  staffed   Bridges   Setup
+    2027-03-01 16:00  2027-03-01 17:00   1:00  staffed   Bridges   Changeover
+
+    """
+  with_tool(() => {
+    expect run_command("-", input: with_changeover(60, records)) == printed(expected)
+    expect run_command("--timeline -", input: with_changeover(60, records)) == printed(shown)
+  })
+}
+
+// Day by day, a visit ends on time, in canceled time, a minute late, and with no reservation.
+test "only a visit that ends outside its reservations displaces the holder" with scenarios {
+  records = `
+    "reservations": [
+      {"id": "R1", "group": "Airfoils", "from": "2027-03-01T08:00", "to": "2027-03-01T12:00"},
+      {"id": "R2", "group": "Bridges", "from": "2027-03-01T12:00", "to": "2027-03-01T14:00"},
+      {"id": "R3", "group": "Airfoils", "from": "2027-03-02T08:00", "to": "2027-03-02T12:00",
+       "canceled_at": "2027-03-02T11:00"},
+      {"id": "R4", "group": "Bridges", "from": "2027-03-02T12:00", "to": "2027-03-02T13:00"},
+      {"id": "R5", "group": "Airfoils", "from": "2027-03-03T08:00", "to": "2027-03-03T12:00"},
+      {"id": "R6", "group": "Bridges", "from": "2027-03-03T12:00", "to": "2027-03-03T14:00"},
+      {"id": "R7", "group": "Bridges", "from": "2027-03-04T08:00", "to": "2027-03-04T12:00"}
+    ],
+    "occupancy": [
+      {"group": "Airfoils", "from": "2027-03-01T08:00", "to": "2027-03-01T12:00"},
+      {"group": "Airfoils", "from": "2027-03-02T08:00", "to": "2027-03-02T12:00"},
+      {"group": "Airfoils", "from": "2027-03-03T08:00", "to": "2027-03-03T12:01"},
+      {"group": "Bridges", "from": "2027-03-03T12:46", "to": "2027-03-03T14:00"},
+      {"group": "Bridges", "from": "2027-03-04T08:00", "to": "2027-03-04T09:00"},
+      {"group": "Cycling", "from": "2027-03-04T09:00", "to": "2027-03-04T09:15"}
+    ],
+    "faults": [
+      {"from": "2027-03-03T12:10", "to": "2027-03-03T12:25"}
+    ]
+    `
+  expected = """
+    Airfoils                      Hours    Rate   Amount
+      Setup, staffed              11:00  200.00  2200.00
+      Overrun setup, staffed       1:01  200.00   203.33
+      Changeover, staffed          0:30  200.00   100.00
+      Canceled R3, filled again    1:00             free
+      Total                                      2503.33
+
+    Bridges                       Hours    Rate   Amount
+      Setup, staffed               2:14  200.00   446.67
+      Idle, staffed                4:45  100.00   475.00
+      Changeover, staffed          1:00  200.00   200.00
+      Lost to a facility fault     0:15             free
+      Displaced by another group   1:46             free
+      Total                                      1121.67
+
+    Cycling                       Hours    Rate   Amount
+      Overrun setup, staffed       0:15  200.00    50.00
+      Changeover, staffed          1:00  200.00   200.00
+      Total                                       250.00
+
+    """
+  with_tool(() => {
+    expect run_command("-", input: with_changeover(60, records)) == printed(expected)
+  })
+}
