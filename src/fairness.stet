@@ -65,6 +65,23 @@ pub proof fn only_the_holder_pays_for_empty_time(
   claim charge.group == holder
 }
 
+// A group left at `left`, from a minute that it had never reserved, and nobody has been in since.
+// Whoever holds the time, that group pays for the changeover outside faults, and no other pays.
+pub proof fn only_a_late_group_pays_for_the_wait(
+  records: Records,
+  group: Text,
+  left: Int,
+  charge: Charge,
+  minute: Int,
+) {
+  require promises.is_undisputed(records, left - 1), occupies(records, group, left - 1)
+  require every each in records.reservations { each.group != group or not each.span.has(left - 1) }
+  require every stay in records.occupancy { stay.span.to <= left or minute < stay.span.from }
+  require all_time.has(minute), left <= minute < left + records.tariff.changeover_minutes
+  claim owes(records, charge, minute)
+    == (charge == Charge { group, use: :changeover } and not promises.is_faulty(records, minute))
+}
+
 // If a group cancels a reservation earlier, or cancels one that it kept, then each minute that it
 // pays for is one that it would have paid at least as much for anyway.
 pub proof fn canceling_earlier_never_costs_more(

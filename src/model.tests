@@ -93,6 +93,15 @@ fn changeovers_at(world: World, minute: Int) -> List<Text> {
     .map(stay => stay.group)
 }
 
+// Returns the group of the tunnel's latest visit, if that ended late and its changeover has this
+// minute.
+fn late_leaver_at(world: World, minute: Int) -> Text? {
+  begun = world.stays.filter(stay => stay.from <= minute)
+  last = try begun.max_by(stay => stay.to)
+  is_late = not world.bookings.any(each => each.group == last.group and each.covers(last.to - 1))
+  if is_late and 0 <= minute - last.to < world.changeover { last.group } else { none }
+}
+
 // Returns each line that gets this minute.
 fn lines_at(world: World, shifts: [Shift], canceled: [Part], minute: Int) -> List<Line> {
   (prices, staffing) = if shifts.any(shift => shift.first <= minute <= shift.last) {
@@ -121,6 +130,9 @@ fn lines_at(world: World, shifts: [Shift], canceled: [Part], minute: Int) -> Lis
   if holder is some(group) and occupant != group {
     if is_faulty {
       lines.push(Line { group, name: "fault" })
+    } else if late_leaver_at(world, minute) is some(late) and late != group {
+      lines.push(Line { group: late, name: "changeover {staffing}", rate: prices.setup })
+      lines.push(Line { group, name: "displaced" })
     } else if occupant is none and leavers.has(group) {
       lines.push(Line { group, name: "changeover {staffing}", rate: prices.setup })
     } else if occupant is none {
@@ -390,6 +402,27 @@ test "the drawn worlds have changeovers that meet each kind of record, and a mon
     "month",
     "occupant",
   ]
+}
+
+test "the drawn worlds have visits that end late and on time, with another group waiting" {
+  var met = Set<Text>()
+  for seed in 0..100 {
+    world = draw_world(u64(seed))
+    for stay in world.stays {
+      leavers = changeovers_at(world, stay.to)
+      holder = world.bookings.first_where(each => each.is_live(stay.to))?.group else continue
+      if holder == stay.group or not leavers.has(stay.group) { continue }
+      if (world.stays + world.faults).any(each => each.covers(stay.to)) { continue }
+      own = world.bookings.filter(each => each.group == stay.group and each.covers(stay.to - 1))
+      if own.is_empty() {
+        met.add(if leavers.has(holder) { "late, in the holder's changeover" } else { "late" })
+      } else {
+        met.add(if own.any(each => each.is_live(stay.to - 1)) { "held" } else { "canceled" })
+      }
+    }
+  }
+
+  expect met.keys().sorted() == ["canceled", "held", "late", "late, in the holder's changeover"]
 }
 
 test "the drawn worlds have night shifts, round-the-clock shifts and every place" {

@@ -165,7 +165,11 @@ pub fn draw_world(seed: u64) -> World {
 
   for _ in 0..rng.below(8) { world.fans.push(draw_event(edit rng, middle, 12)) }
   for _ in 0..rng.below(4) { world.faults.push(draw_event(edit rng, middle, 12)) }
-  if rng.below(3) > 0 { add_changeovers(edit rng, edit world) }
+  if rng.below(3) > 0 {
+    add_changeovers(edit rng, edit world)
+    add_handover(edit rng, edit world)
+  }
+
   world
 }
 
@@ -182,6 +186,17 @@ fn add_changeovers(edit rng: Rng, edit world: World) {
     to = from + max(1, draw_minutes(edit rng, 2))
     stay = Event { group: pick(edit rng, ["a", "b", "c"]), from, to }
     if not clashes(world.stays, stay) { world.stays.push(stay) }
+  }
+}
+
+// Books the tunnel back to back, so that a stay ends just on time, or a minute early or late.
+fn add_handover(edit rng: Rng, edit world: World) {
+  stay = rng.choice(world.stays) else return
+  at = stay.to + pick(edit rng, [-1, 0, 1])
+  own = Event { group: stay.group, from: at - hour, to: at, id: "H0" }
+  next = Event { group: pick(edit rng, ["a", "b", "c"]), from: at, to: at + 2 * hour, id: "H1" }
+  for booking in [own, next] {
+    if not clashes(world.bookings, booking) { world.bookings.push(booking) }
   }
 }
 
