@@ -1,18 +1,16 @@
 # Notes
 
 ## Open questions
-1. **Who should pay when a changeover runs into time that another group holds and leaves empty?**
-   The ticket bills the group that left, but rule 5 bills the holder, and rule 1 forbids both. The
-   rules are kept, so the holder pays for idle time, even if it was only waiting for the crew. To
-   let it off, and bill the changeover, rule 5 would need an exception.
+None.
 
 ## Rules that must always hold
 1. No minute is charged twice, to one group or to two.
 2. A canceled minute that someone else pays for is free to the group that canceled.
 3. Nobody pays for time lost to a facility fault.
-4. Nobody pays for time lost to another group's overrun.
+4. Nobody pays for time lost to another group's overrun. So no other group pays for a minute of the
+   latest visit's changeover, if that visit ended late.
 5. Outside faults, a group pays for every minute that it's in the tunnel, and for every minute that
-   it holds and leaves empty.
+   it holds and leaves empty. The one exception is the changeover in rule 4.
 6. More notice never means a higher fee, and a canceled minute never costs more than a no-show. So
    canceling earlier never makes a minute dearer for the group that cancels.
 7. A bill adds up: each charged line is its minutes at its rate, to the nearest cent, and the total
@@ -35,9 +33,12 @@
 - An overrun costs nothing extra. It has its own lines, at the usual setup and running rates.
 - A changeover starts when a group leaves the tunnel. Its stays that touch or overlap are one visit,
   and a reservation that nobody turns up for has no changeover.
-- A changeover isn't charged during a fault, while any group is in the tunnel, or while another
-  group holds it (rules 1, 3 and 5). Those minutes still count toward its length. They get no line
-  for the changeover, not even a free one, in the bills or in the timeline.
+- A changeover isn't charged during a fault or while any group is in the tunnel. Nor is it while
+  another group holds the tunnel, unless it's the latest visit's and that ended late. Those minutes
+  still count toward its length. They get no line for the changeover, not even a free one, in the
+  bills or in the timeline.
+- A visit with no reservation at all ends late. One that begins outside its group's reservations
+  and ends inside one doesn't.
 - In time that the group itself holds or canceled, its changeover is charged in place of idle time
   or a fee. So that minute costs the same whether it's kept or canceled (rule 6).
 - Where two groups' changeovers overlap in time that nobody holds, the group that left last pays.

@@ -53,7 +53,8 @@ pub proof fn untaken_time_after_a_stay_is_changeover(records: Records, minute: I
   }
 }
 
-// Nobody pays for another group's empty reservation, as changeover or as anything else.
+// Nobody pays for another group's empty reservation, except for the changeover after the tunnel's
+// latest visit, if that ended late.
 pub proof fn only_the_holder_pays_for_empty_time(
   records: Records,
   holder: Text,
@@ -63,6 +64,11 @@ pub proof fn only_the_holder_pays_for_empty_time(
   require promises.is_undisputed(records, minute), promises.holds(records, holder, minute)
   require owes(records, charge, minute), not occupies(records, charge.group, minute)
   claim charge.group == holder
+    or (charge.use is :changeover and any stay in records.occupancy {
+      stay.group == charge.group
+        and promises.is_latest(records, stay, minute)
+        and not promises.has_reserved(records, stay.group, stay.span.to - 1)
+    })
 }
 
 // A group left at `left`, from a minute that it had never reserved, and nobody has been in since.
@@ -80,6 +86,15 @@ pub proof fn only_a_late_group_pays_for_the_wait(
   require all_time.has(minute), left <= minute < left + records.tariff.changeover_minutes
   claim owes(records, charge, minute)
     == (charge == Charge { group, use: :changeover } and not promises.is_faulty(records, minute))
+
+  prove every stay in records.occupancy { occupies(records, stay.group, stay.span.to - 1) }
+  prove promises.follows_late_visit(records, minute)
+  prove every payer: Text {
+    promises.owes_changeover(records, payer, minute)
+      == (payer == group and not promises.is_faulty(records, minute))
+  }
+
+  prove promises.is_faulty(records, minute) or promises.owes_changeover(records, group, minute)
 }
 
 // If a group cancels a reservation earlier, or cancels one that it kept, then each minute that it

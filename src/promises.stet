@@ -32,6 +32,11 @@ pub spec fn holds(records: Records, group: Text, minute: Int) -> Bool {
   }
 }
 
+// Whether a group reserved a minute, canceled or not.
+pub spec fn has_reserved(records: Records, group: Text, minute: Int) -> Bool {
+  any each in records.reservations { each.group == group and each.span.has(minute) }
+}
+
 // Whether any group is in the tunnel or holds it.
 pub spec fn is_taken(records: Records, minute: Int) -> Bool {
   (any stay in records.occupancy { stay.span.has(minute) })
@@ -43,8 +48,8 @@ pub spec fn is_just_after(records: Records, stay: Occupancy, minute: Int) -> Boo
   stay.span.to <= minute < stay.span.to + records.tariff.changeover_minutes
 }
 
-// Whether a group has just left the tunnel empty, outside a fault, and either holds the minute, or
-// was the last to leave and nobody holds it.
+// Whether a group has just left the tunnel empty, outside a fault, and is the one to pay. That's
+// the last to leave if it was late or nobody holds the minute, and otherwise the holder.
 pub spec fn owes_changeover(records: Records, group: Text, minute: Int) -> Bool {
   opaque
   all_time.has(minute)
@@ -53,9 +58,22 @@ pub spec fn owes_changeover(records: Records, group: Text, minute: Int) -> Bool 
     and any stay in records.occupancy {
       stay.group == group
         and is_just_after(records, stay, minute)
-        and (holds(records, group, minute)
-          or (not is_taken(records, minute) and is_latest(records, stay, minute)))
+        and if follows_late_visit(records, minute) or not is_taken(records, minute) {
+          is_latest(records, stay, minute)
+        } else {
+          holds(records, group, minute)
+        }
     }
+}
+
+// Whether the tunnel's latest visit is over, and its group hadn't reserved its last minute.
+pub spec fn follows_late_visit(records: Records, minute: Int) -> Bool {
+  opaque
+  any stay in records.occupancy {
+    stay.span.to <= minute
+      and is_latest(records, stay, minute)
+      and not has_reserved(records, stay.group, stay.span.to - 1)
+  }
 }
 
 // Whether no stay that has begun by this minute ends later than `stay`. Two groups can only tie in
@@ -151,7 +169,7 @@ pub spec fn owes(records: Records, charge: Charge, minute: Int) -> Bool {
     :overrun_setup => is_in and not is_holder and not is_running
     :overrun_running => is_in and not is_holder and is_running
     :idle => is_holder
-      and not owes_changeover(records, charge.group, minute)
+      and not is_changeover(records, minute)
       and every stay in records.occupancy { not stay.span.has(minute) }
     :changeover => owes_changeover(records, charge.group, minute)
     :canceled(terms) => terms.group == charge.group and owes_fee(records, terms, minute)

@@ -150,7 +150,7 @@ fn Records.marks(self) -> List<Mark> {
   fans = @fan_runs.map(span => Mark { span, fact: :fan_on })
   faults = @faults.map(span => Mark { span, fact: :fault })
   changeovers = if @tariff.changeover_minutes > 0 {
-    @changeover_marks(held + stays + faults)
+    @changeover_marks(held + canceled + stays + faults)
   } else {
     []
   }
@@ -225,7 +225,7 @@ fn Records.canceled_marks(self) -> List<Mark> {
 }
 
 // Returns marks for just the minutes of each changeover that are charged, so that the rest don't
-// cut the timeline. `prior` has the holds, stays and faults, which a changeover has to fit around.
+// cut the timeline. `prior` has the reservations, stays and faults, which decide who pays.
 fn Records.changeover_marks(self, take prior: List<Mark>) -> List<Mark> {
   proved require every minute: Int { has_priors(self, prior, minute) }
   proved require every mark in prior { mark.fact is not :changeover(_) }
@@ -255,15 +255,17 @@ fn Records.changeovers_in(self, stretches: [Stretch]) -> List<Mark> {
   claim are_changeovers(self, result, all_time.to)
 
   var marks = List<Mark>(), left_at = Map<Text, Minute>(), last_to_leave: Text? = none
+  var was_late = false
   for at, stretch in stretches {
     invariant knows_leavers(self, left_at, last_to_leave, end_of(stretches, at))
+    invariant was_late == left_late(self, left_at, last_to_leave)
     invariant are_changeovers(self, marks, end_of(stretches, at))
 
     proof stays_are_the_occupants(self, stretch)
     prove every minute in stretch.span.from..stretch.span.to {
       every group: Text {
         promises.owes_changeover(self, group, minute)
-          == (stretch.scene.changeover_candidate(last_to_leave) == group
+          == (stretch.scene.changeover_candidate(last_to_leave, was_late) == group
             and left_at.get(group) is some(left)
             and left <= minute < left + @tariff.changeover_minutes)
       }
@@ -274,9 +276,10 @@ fn Records.changeovers_in(self, stretches: [Stretch]) -> List<Mark> {
     if stretch.scene.occupant is some(group) {
       left_at[group] = stretch.span.to
       last_to_leave = group
+      was_late = not stretch.scene.is_reserved_by(group)
     }
 
-    group = stretch.scene.changeover_candidate(last_to_leave) else continue
+    group = stretch.scene.changeover_candidate(last_to_leave, was_late) else continue
     from = left_at.get(group) else continue
     span = stretch.span.part(from, from + @tariff.changeover_minutes) else continue
     marks.push(Mark { span, fact: :changeover(group) })

@@ -80,10 +80,17 @@ table occupant_use(is_holder: Bool, is_fan_on: Bool) -> Use {
   false | true  => :overrun_running
 }
 
+// Whether a group reserved the minute, canceled or not.
+internal fn Scene.is_reserved_by(self, group: Text) -> Bool {
+  @holder == group or @cancellations.any(own => own.group == group)
+}
+
 // Returns the only group that may be charged for a changeover in this minute. Nobody pays during a
-// fault, and an occupant or a holder pays for the minute itself, so no other group can.
-internal fn Scene.changeover_candidate(self, last_to_leave: Text?) -> Text? {
-  if @has_fault or @occupant is not none { none } else { @holder else last_to_leave }
+// fault, and an occupant pays for the minute itself. So does a holder, unless the last group to
+// leave was late.
+internal fn Scene.changeover_candidate(self, last_to_leave: Text?, was_late: Bool) -> Text? {
+  if @has_fault or @occupant is not none { return none }
+  if was_late { last_to_leave } else { @holder else last_to_leave }
 }
 
 // Returns the minute's only charge, if it has one.
@@ -104,12 +111,12 @@ pub fn Scene.charge(self) -> Charge? {
     result == Charge { group, use: occupant_use(@holder == group, @is_fan_on) }
   }
 
-  claim if not @has_fault and @occupant is none and @holder is some(group) {
-    result == Charge { group, use: if @changeover == group { :changeover } else { :idle } }
+  claim if not @has_fault and @occupant is none and @changeover is some(group) {
+    result == Charge { group, use: :changeover }
   }
 
-  claim if not @has_fault and @occupant is none and @holder is none and @changeover is some(group) {
-    result == Charge { group, use: :changeover }
+  claim if not @has_fault and @occupant is none and @changeover is none and @holder is some(group) {
+    result == Charge { group, use: :idle }
   }
 
   claim if not @has_fault and @occupant is none and @holder is none and @changeover is none {
@@ -127,8 +134,8 @@ pub fn Scene.charge(self) -> Charge? {
     return Charge { group, use: occupant_use(@holder == group, @is_fan_on) }
   }
 
-  if @holder is some(group) and @changeover != group { return Charge { group, use: :idle } }
   if @changeover is some(group) { return Charge { group, use: :changeover } }
+  if @holder is some(group) { return Charge { group, use: :idle } }
   dearest = try @cancellations.max_by(each => {
     (each.percent, each.at, each.reservation[..], each.group[..], each.notice_days)
   })
@@ -144,7 +151,8 @@ spec fn Scene.bears_out(self, waiver: Waiver) -> Bool {
   match waiver.reason {
     :fault => @has_fault
       and (@occupant == group or @holder == group or @cancellations.any(own => own.group == group))
-    :displaced => @holder == group and @occupant is some(other) and other != group
+    :displaced =>
+      @holder == group and (@occupant else @changeover) is some(other) and other != group
     :canceled_in_time(own) => @cancellations.has(own) and own.group == group and own.percent == 0
     :filled_again(id) => is_taken
       and any own in @cancellations { own.reservation == id and own.group == group }
@@ -165,7 +173,9 @@ pub fn Scene.waivers(self) -> List<Waiver> {
 
       waivers.add(Waiver { group: group else continue, reason: :fault })
     }
-  } else if @holder is some(group) and @occupant is some(other) and other != group {
+  } else if @holder is some(group)
+      and (@occupant else @changeover) is some(other)
+      and other != group {
     waivers.add(Waiver { group, reason: :displaced })
   }
 

@@ -63,9 +63,9 @@ test "records that are built by hand may have a changeover" {
   minutes: tunnel.ChangeoverMinutes = 45
   records.tariff.changeover_minutes = minutes
 
-  // The first 30 minutes are still held by a.
+  // b has no reservation, so it pays even for the 30 minutes that a still holds.
   line = tunnel.bills_for(records)[1].charged[1]
-  expect (line.use, line.minutes, line.amount) == (:changeover, 15, 5.00)
+  expect (line.use, line.minutes, line.amount) == (:changeover, 45, 15.00)
 }
 
 test "a month is invoiced, corrected and written for accounts" {

@@ -13,11 +13,14 @@ spec fn are_changeovers(records: Records, marks: [Mark], end: Int) -> Bool {
     }
 }
 
-// Whether the marks have the records' faults, holds and stays for a minute.
+// Whether the marks have the records' faults, reservations and stays for a minute.
 spec fn has_priors(records: Records, marks: [Mark], minute: Int) -> Bool {
   is_marked(marks, :fault, minute) == promises.is_faulty(records, minute)
     and (every group: Text {
       is_marked(marks, :held(group), minute) == promises.holds(records, group, minute)
+    })
+    and (every terms: Cancellation {
+      is_marked(marks, :canceled(terms), minute) == promises.is_canceled(records, terms, minute)
     })
     and every group: Text {
       is_marked(marks, :occupied(group), minute) == promises.occupies(records, group, minute)
@@ -31,6 +34,9 @@ spec fn shows_priors(records: Records, scene: Scene, minute: Int) -> Bool {
     and (every group: Text {
       (scene.holder == group) == promises.holds(records, group, minute)
     })
+    and (every group: Text {
+      scene.is_reserved_by(group) == promises.has_reserved(records, group, minute)
+    })
     and every group: Text {
       (scene.occupant == group) == promises.occupies(records, group, minute)
     }
@@ -40,6 +46,14 @@ proof fn scene_has_priors(records: Records, marks: [Mark], scene: Scene, minute:
   require has_priors(records, marks, minute)
   require every fact: Fact { shows(scene, fact) == is_marked(marks, fact, minute) }
   claim shows_priors(records, scene, minute)
+
+  prove every each in records.reservations {
+    if promises.is_given_up(each, minute) {
+      any terms in scene.cancellations { terms.group == each.group }
+    }
+  } by {
+    has_terms(records, each, minute)
+  }
 }
 
 // Where the first `count` stretches end.
@@ -84,6 +98,13 @@ spec fn knows_leavers(records: Records, left_at: Map<Text, Minute>, last: Text?,
     }
 }
 
+// Whether the last group to leave hadn't reserved its last minute in the tunnel.
+spec fn left_late(records: Records, left_at: Map<Text, Minute>, last: Text?) -> Bool {
+  last is some(group)
+    and left_at.get(group) is some(at)
+    and not promises.has_reserved(records, group, at - 1)
+}
+
 proof fn stays_are_the_occupants(records: Records, stretch: Stretch) {
   require every minute in stretch.span.from..stretch.span.to {
     shows_priors(records, stretch.scene, minute)
@@ -118,7 +139,7 @@ proof fn candidate_owes_changeover(
   }
 
   claim promises.owes_changeover(records, group, minute)
-    == (stretch.scene.changeover_candidate(last) == group
+    == (stretch.scene.changeover_candidate(last, left_late(records, left_at, last)) == group
       and left_at.get(group) is some(at)
       and at <= minute < at + records.tariff.changeover_minutes)
 
