@@ -778,3 +778,49 @@ test "only a visit that ends outside its reservations displaces the holder" with
     expect run_command("-", input: with_changeover(60, records)) == printed(expected)
   })
 }
+
+fn warning(length: Str, first: Str) -> Text {
+  "tunnel-bills: warning: the fan ran for {length} with nobody in the tunnel, first at {first}\n"
+}
+
+fn without_last_stay() -> Text {
+  stay = `{"group": "Bridges", "from": "2027-03-04T08:00", "to": "2027-03-04T15:00"}`
+  example.utf8_lossy().replace(",\n    {stay}", "")
+}
+
+test "a missing stay is billed as written, with a warning" with scenarios {
+  with_tool(() => {
+    result = run_command("-", input: without_last_stay())
+    expect result.exit_code == 0 and result.stdout.contains("3700.00")
+    expect result.stderr == warning("5:00", "2027-03-04 09:00")
+  })
+}
+
+test "a month's warning counts just its minutes, and goes with the CSV" with scenarios {
+  runs = `
+    "fan_runs": [
+      {"from": "2027-03-31T23:30", "to": "2027-04-01T02:00"},
+      {"from": "2027-02-26T09:00", "to": "2027-02-26T10:00"},
+    `
+  expected = """
+    month,group,item,minutes,rate,amount
+    2027-03,Airfoils,"Setup, staffed",420,200.00,1400.00
+    2027-03,Airfoils,"Setup, unstaffed",720,20.00,240.00
+    2027-03,Airfoils,"Running, staffed",600,500.00,5000.00
+    2027-03,Airfoils,"Running, unstaffed",120,350.00,700.00
+    2027-03,Airfoils,"Overrun setup, staffed",45,200.00,150.00
+    2027-03,Airfoils,"Overrun setup, unstaffed",840,20.00,280.00
+    2027-03,Airfoils,"Overrun running, staffed",105,500.00,875.00
+    2027-03,Bridges,"Setup, staffed",210,200.00,700.00
+    2027-03,Bridges,"Running, staffed",240,500.00,2000.00
+    2027-03,Bridges,"Idle, staffed",600,100.00,1000.00
+    2027-03,Cycling,"Canceled R3, 4 working days ahead, 50% fee, staffed",600,100.00,500.00
+    2027-03,Cycling,"Canceled R3, 4 working days ahead, 50% fee, unstaffed",840,10.00,70.00
+
+    """
+  file = without_last_stay().replace(`"fan_runs": [`, runs)
+  with_tool(() => {
+    expect run_command("--month 2027-03 --csv -", input: file)
+      == CommandResult { stdout: expected, stderr: warning("5:30", "2027-03-04 09:00") }
+  })
+}
