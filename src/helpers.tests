@@ -49,4 +49,15 @@ pub fn sample_tariff() -> Tariff {
   }
 }
 
+// Splits a row of a printed table.
+pub fn cells(row: Str) -> List<Text> {
+  row.split_text("  ").filter(cell => not cell.is_blank()).map(cell => Text(cell.trim()))
+}
+
+pub fn minutes_in(cell: Str) -> Int {
+  (whole, some(part)) = cell.cut(':') else panic("not hours and minutes")
+  expect part.size == 2 and part < "60"
+  (whole.to_int() else panic("not hours")) * 60 + (part.to_int() else panic("not minutes"))
+}
+
 pub const example: [u8] = embed "../examples/march.json"

@@ -1,6 +1,9 @@
 // These tests run the real main on a simulated machine.
+import time
 import server/scenarios { CommandResult, run_command }
-import ./helpers { example, month_named }
+import ./helpers { cells, example, minutes_in, month_named }
+import ./spans
+import ./worlds { draw_world }
 
 const example_bills: [u8] = embed "../examples/march.bills.txt"
 const example_timeline: [u8] = embed "../examples/march.timeline.txt"
@@ -822,5 +825,72 @@ test "a month's warning counts just its minutes, and goes with the CSV" with sce
   with_tool(() => {
     expect run_command("--month 2027-03 --csv -", input: file)
       == CommandResult { stdout: expected, stderr: warning("5:30", "2027-03-04 09:00") }
+  })
+}
+
+// Returns what to warn of, by adding up the rows of a printed timeline.
+fn warning_by(timeline: Str) -> Text {
+  var from = "", minutes = 0, marked = List<(Text, Int)>()
+  for row in timeline.lines()[1..] {
+    if not row.starts_with(" ") {
+      from = cells(row)[0]
+      minutes = minutes_in(cells(row)[2])
+    }
+
+    if row.ends_with("Fan on with nobody in the tunnel") { marked.push((from, minutes)) }
+  }
+
+  (first, _) = marked.first() else return ""
+  total = marked.sum(each => each.1)
+  warning("{total / 60}:{(total % 60).zero_pad(2)}", first)
+}
+
+test "the warning has just what the timeline marks, and changes no bill or exit code" (seed: u64)
+    with scenarios {
+  world = draw_world(seed)
+  month = time.date(spans.moment(world.middle)).year_month()
+  monthly = ledger.of(world.records()).bills(month)
+  outputs: List<(Text, Text, Text)> = [
+    ("", "-", report.bills_text(bills.of(world.records()))),
+    ("", "--month {month} -", report.month_text(month, monthly)),
+    ("--csv ", "--month {month} -", report.csv_text(month, monthly)),
+  ]
+  with_tool(() => {
+    for (form, command, stdout) in outputs {
+      shown = run_command("--timeline {command}", input: world.json())
+      expect shown.exit_code == 0 and shown.stderr == ""
+      expect run_command(form + command, input: world.json())
+        == CommandResult { stdout, stderr: warning_by(shown.stdout) }
+    }
+  })
+}
+
+const lone_run = `"fan_runs": [{"from": "2027-10-31T02:30+01:00", "to": "2027-11-01T00:05"}]`
+
+test "a run is warned of with no bills, in a fault, and in each of its months" with scenarios {
+  faults = each("", `{"from": "2027-10-31T00:00", "to": "2027-11-02T00:00"}`)
+  file = file_with("{lone_run}, \"faults\": [{faults}]")
+  with_tool(() => {
+    expect run_command("-", input: file)
+      == CommandResult { stderr: warning("21:35", "2027-10-31 02:30+01:00") }
+    expect run_command("--month 2027-10 -", input: file).stderr
+      == warning("21:30", "2027-10-31 02:30+01:00")
+    expect run_command("--month 2027-11 -", input: file).stderr
+      == warning("0:05", "2027-11-01 00:00")
+    expect run_command("--month 2027-12 -", input: file) == printed("Bills for 2027-12\n")
+  })
+}
+
+test "OLD is never warned of, and a refusal of either file has no warning" with scenarios {
+  (whole, missing) = (example.utf8_lossy(), without_last_stay())
+  with_tool(() => {
+    expect run_billed("--month 2027-03", whole, missing).stderr == ""
+    expect run_billed("--month 2027-04", missing, whole).stderr == ""
+    expect run_billed("--month 2027-03", missing, missing).stderr
+      == warning("5:00", "2027-03-04 09:00")
+    expect run_billed("--month 2027-03", missing, "[]")
+      == refused("old.json: the records must be an object")
+    expect run_command("-", input: missing.replace("500", "90000000000000000"))
+      == refused("the bill for Airfoils is too large to add up")
   })
 }

@@ -2,23 +2,13 @@
 import csv
 import random
 import time
-import ./helpers { march }
+import ./helpers { cells, march, minutes_in }
 import ./ledger
 import ./spans
 import ./worlds { draw_revision, draw_world }
 
 // A line of a printed bill. A free one ends in "(free)", as it does in the timeline.
 data Printed { group: Text, label: Text, minutes: Int, prices: List<Text> }
-
-fn cells(row: Str) -> List<Text> {
-  row.split_text("  ").filter(cell => not cell.is_blank()).map(cell => Text(cell.trim()))
-}
-
-fn minutes_in(cell: Str) -> Int {
-  (whole, some(part)) = cell.cut(':') else panic("not hours and minutes")
-  expect part.size == 2 and part < "60"
-  (whole.to_int() else panic("not hours")) * 60 + (part.to_int() else panic("not minutes"))
-}
 
 fn read_bills(text: Str) -> List<Printed> {
   var lines = List<Printed>(), group = ""
