@@ -25,6 +25,7 @@ None.
 12. A group's CSV amounts add up to its printed total.
 13. A group pays for changeover only within `changeover_minutes` of leaving the tunnel. So with the
     field left out or 0, there's none.
+14. A warning changes no bill or exit code.
 
 ## Other rules
 - Setup is any time that a group is in the tunnel with the fan off, including pauses between runs.
@@ -74,8 +75,9 @@ None.
 - A canceled minute is "filled again" only if a group holds it, is in the tunnel or pays for it as
   changeover. If another cancellation's fee is charged, it's "paid for by another cancellation".
 - A canceled minute in a fault has no fee.
-- A fan run with nobody in the tunnel isn't charged as running. `--timeline` points it out, even
-  during a changeover.
+- A fan run with nobody in the tunnel isn't charged as running. `--timeline` points it out, and
+  the bills warn of it, even during a changeover.
+- The warning comes after the bills, and only if they could be written.
 - Each line is rounded once, and half a cent rounds up. Rules 6 and 9 are about each minute's price,
   so each line that's split can add a cent. Two idle minutes at 100.00 an hour cost 3.33, but if the
   second is canceled at a 100% fee, they're two lines of 1.67.

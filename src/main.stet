@@ -6,10 +6,11 @@ import zone { Zone }
 import ./bills { Bill, TooLarge }
 import ./calendar { Month }
 import ./input
-import ./ledger
+import ./ledger { Ledger }
 import ./local_times
 import ./records { Records }
 import ./report
+import ./spans { all_time }
 import ./timeline { Clash }
 
 type ChosenMonth = Month where 1900 <= it.year <= 2199, "must be in the years 1900 to 2199"
@@ -34,6 +35,9 @@ Options is cli.Cli {
   file as "FILE", month as "--month YYYY-MM", billed as "--billed OLD"
 }
 
+// What to print, and what to warn of on standard error.
+type Output { text: Text, warning: Text? = none }
+
 // Why a file's records can't be billed.
 type Refusal { reason: Text }
 
@@ -48,18 +52,33 @@ fn main() -> u8 {
     }
   }
 
-  io.with_stdout(add => add(output)) catch e { return io.report(2, "tunnel-bills: {e}") }
+  io.with_stdout(add => add(output.text)) catch e { return io.report(2, "tunnel-bills: {e}") }
+  if output.warning is some(warning) { io.print_error("tunnel-bills: warning: {warning}") }
   0
 }
 
-fn render(options: Options) -> Text {
+fn render(options: Options) -> Output {
   if options.timeline {
-    return with_records(options.file, found => timeline_text(found, options.month))
+    return Output { text: with_records(options.file, found => timeline_text(found, options.month)) }
   }
 
-  month = options.month else return report.bills_text(with_records(options.file, bills.of))
-  all = month_bills(options, month)
-  if options.csv { report.csv_text(month, all) } else { report.month_text(month, all) }
+  month = options.month else return with_records(options.file, whole_bills)
+
+  // Today's file comes first, so that it's the one reported if both would be refused.
+  (today, warning) =
+    with_records(options.file, found => (ledger.of(found), fan_warning(found, month)))
+  all = month_bills(options, today, month)
+  text = if options.csv { report.csv_text(month, all) } else { report.month_text(month, all) }
+  Output { text, warning }
+}
+
+fn whole_bills(found: Records) -> Output {
+  Output { text: report.bills_text(bills.of(found)), warning: fan_warning(found, none) }
+}
+
+fn fan_warning(found: Records, chosen: Month?) -> Text? {
+  period = if chosen is some(month) { try found.calendar.span_of(month) } else { all_time }
+  report.fan_warning(found.unattended_runs(period), found.calendar.zone)
 }
 
 fn timeline_text(found: Records, chosen: Month?) -> Text {
@@ -67,9 +86,7 @@ fn timeline_text(found: Records, chosen: Month?) -> Text {
   report.timeline_text(stretches, found.calendar.zone)
 }
 
-fn month_bills(options: Options, month: Month) -> List<Bill> {
-  // Today's file comes first, so that it's the one reported if both would be refused.
-  today = with_records(options.file, ledger.of)
+fn month_bills(options: Options, today: Ledger, month: Month) -> List<Bill> {
   old_file = options.billed else return today.bills(month)
   billed = with_records(old_file, ledger.of) catch Refusal(refusal) {
     fail Refusal { reason: "{old_file.text()}: {refusal.reason}" }

@@ -656,7 +656,8 @@ test "a changeover may last a day, at the setup rate even with the fan on" with 
 
     """
   with_tool(() => {
-    expect run_command("-", input: with_changeover(1440, records)) == printed(expected)
+    expect run_command("-", input: with_changeover(1440, records))
+      == CommandResult { stdout: expected, stderr: warning("0:30", "2027-03-05 16:00") }
     expect run_command("-", input: with_changeover(1441, records))
       == refused("tariff.changeover_minutes: must be 0 to 1440")
   })

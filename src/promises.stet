@@ -14,6 +14,11 @@ pub spec fn is_fan_on(records: Records, minute: Int) -> Bool {
   any run in records.fan_runs { run.has(minute) }
 }
 
+// Whether the fan is on with nobody in the tunnel.
+pub spec fn is_unattended(records: Records, minute: Int) -> Bool {
+  is_fan_on(records, minute) and every stay in records.occupancy { not stay.span.has(minute) }
+}
+
 pub spec fn occupies(records: Records, group: Text, minute: Int) -> Bool {
   any stay in records.occupancy { stay.group == group and stay.span.has(minute) }
 }

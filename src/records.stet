@@ -86,6 +86,18 @@ pub fn Records.stretches_in(self, month: Month) -> List<Stretch> fails Clash {
   timeline.cut(all, @calendar.span_of(month) else return [])
 }
 
+// Returns the parts of `period` in which the fan ran with nobody in the tunnel. Laying out the
+// timeline again for this would take nearly as long as the bills do.
+internal fn Records.unattended_runs(self, period: Span) -> List<Span> {
+  claim spans.is_in_order(result)
+  claim every minute: Int {
+    spans.is_in_any(result, minute) == (period.has(minute) and promises.is_unattended(self, minute))
+  }
+
+  fan_off = period.without(@fan_runs)
+  period.without(fan_off + @occupancy.map(stay => stay.span))
+}
+
 // Whether the stretches are in order, have every minute that's claimed, and charge what's owed.
 pub spec fn is_timeline_of(records: Records, stretches: [Stretch]) -> Bool {
   timeline.is_in_order(stretches)

@@ -5,6 +5,7 @@ import ./bills { Bill, ChargedLine, Correction }
 import ./calendar { Month }
 import ./local_times
 import ./rules { Cancellation, Reason, Scene, Use }
+import ./spans { Span }
 import ./tariff { Money }
 import ./timeline { Stretch }
 
@@ -109,6 +110,13 @@ fn happenings_in(scene: Scene) -> List<(Text, Text)> {
   }
 
   found
+}
+
+// Words the warning for the runs, in order, that nobody was in the tunnel for, if there are any.
+pub fn fan_warning(runs: [Span], clocks: Zone) -> Text? {
+  first = local_times.text((try runs.first()).from, clocks)
+  length = hours(runs.sum(run => run.minutes()))
+  "the fan ran for {length} with nobody in the tunnel, first at {first}"
 }
 
 fn charged_label(line: ChargedLine) -> Text {

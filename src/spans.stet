@@ -30,3 +30,37 @@ pub fn Span.part(self, from: Int, to: Int) -> Span? {
   end = min(@to, to)
   if start < end { Span { from: start, to: end } } else { none }
 }
+
+pub spec fn is_in_order(all: [Span]) -> Bool {
+  every i in 0..all.size {
+    every j in i + 1..all.size { all[i].to <= all[j].from }
+  }
+}
+
+pub spec fn is_in_any(all: [Span], minute: Int) -> Bool {
+  any span in all { span.has(minute) }
+}
+
+// Returns the parts of this span that none of the others has. Those may overlap, in any order.
+internal fn Span.without(self, others: [Span]) -> List<Span> {
+  claim is_in_order(result)
+  claim every minute: Int {
+    is_in_any(result, minute) == (@has(minute) and not is_in_any(others, minute))
+  }
+
+  sorted = others.sorted_by(other => other.from)
+  var parts = List<Span>(), from = @from
+  for at, other in sorted {
+    invariant is_in_order(parts) and every part in parts { part.to <= from }
+    invariant every done in sorted[..at] { done.to <= from }
+    invariant every minute: Int {
+      is_in_any(parts, minute) == (minute < from and @has(minute) and not is_in_any(sorted, minute))
+    }
+
+    if @part(from, other.from) is some(part) { parts.push(part) }
+    from = max(from, other.to)
+  }
+
+  if @part(from, @to) is some(part) { parts.push(part) }
+  parts
+}
