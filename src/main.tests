@@ -895,3 +895,20 @@ test "OLD is never warned of, and a refusal of either file has no warning" with 
       == refused("the bill for Airfoils is too large to add up")
   })
 }
+
+// Runs the example with a changeover, with Bridges renamed, and another name on its last stay.
+fn run_renamed(name: Str, last: Str) -> CommandResult {
+  (field, stay) = (`"cancellation_fees"`, `", "from": "2027-03-04T08:00", "to": "2027-03-04T15:00"`)
+  file = example
+    .replace(field, "\"changeover_minutes\": 30, {field}")
+    .replace("Bridges", name)
+    .replace("{name}{stay}", "{last}{stay}")
+  run_command("-", input: file)
+}
+
+test "a control character doesn't make a second group" with scenarios {
+  reason = `is spelled "Bridges" elsewhere, with other spaces or unseen characters`
+  with_tool(() => {
+    expect run_renamed("Bridges", `Bridges\u007f`) == refused("occupancy[2].group: {reason}")
+  })
+}
