@@ -113,6 +113,22 @@ test "no character that's shown as a gap, or not at all, makes a name or a secon
   expect tried > 100
 }
 
+test "every control character is a space or invisible, anywhere in a name or an id" {
+  code = each(0..=0x9f)
+  if 0x20 <= code < 0x7f { return }
+  c = "\\u{code.hex(4)}"
+  expect with_groups("Aero Lab", c) == "reservations[2].group: can't be blank"
+  expect mistake("R2", "{c} {c}") == "reservations[1].id: can't be blank"
+
+  is_space = code is 0x09..=0x0d | 0x85
+  (same, other) = if is_space { ("Aero Lab", "AeroLab") } else { ("AeroLab", "Aero Lab") }
+  expect with_groups(other, "Aero{c}Lab") == "nothing"
+  reason = "is spelled \"{same}\" elsewhere, with other spaces or unseen characters"
+  for name in ["{c}{same}", "Aero{c}Lab", "{same}{c}", "{same} {c}"] {
+    expect with_groups(same, name) == "reservations[2].group: {reason}"
+  }
+}
+
 test "names that can be told apart are two groups" {
   other = each("AeroLab", "A\u{e9}ro Lab", "Aero-Lab", "Aero Lab 2", "Wind\u{a0}Lab", "a\u{200c}b")
   expect with_groups("Aero Lab", other) == "nothing"
