@@ -102,6 +102,8 @@ None.
 - A time's year is the one that's written, so `2199-12-31T24:00` is inside the limits. The 360 days
   cover all of a reservation, canceled or not. Holidays may be in any year.
 - Of several clashes between groups, the earliest is reported.
+- Control characters are invisible, except U+0009 to U+000D and U+0085, which are spaces. A name or
+  an id with only spaces and invisible characters is blank.
 - A file is refused, at its first mistake, for:
   - an unknown field, a blank name or id, or a reservation id that's used twice
   - two group names that differ only in case, in invisible characters, in the kind or number of

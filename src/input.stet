@@ -131,8 +131,8 @@ fn Reader.group(edit self, path: Str, name: Text) -> Text {
 fn as_seen(name: Str) -> Text {
   var visible = ""
   for c in name.chars {
-    is_invisible = unicode.is_default_ignorable(c) or unicode.category(c) is :format
-    if not is_invisible { visible.push_char(c) }
+    is_invisible = unicode.is_default_ignorable(c) or unicode.category(c) is :format | :control
+    if not is_invisible or c.is_space() { visible.push_char(c) }
   }
 
   unicode.words(visible).join(" ")
