@@ -912,3 +912,11 @@ test "a control character doesn't make a second group" with scenarios {
     expect run_renamed("Bridges", `Bridges\u007f`) == refused("occupancy[2].group: {reason}")
   })
 }
+
+test "a Turkish name in capitals doesn't make a second group" with scenarios {
+  (name, capitals) = each(("Akış", "AKIŞ"), ("İzmir", "İZMİR"), ("Bridges", "BRIDGES"))
+  with_tool(() => {
+    expect run_renamed(name, capitals)
+      == refused("occupancy[2].group: is spelled \"{name}\" elsewhere")
+  })
+}
