@@ -129,6 +129,46 @@ test "every control character is a space or invisible, anywhere in a name or an 
   }
 }
 
+fn expect_one_group(first: Str, second: Str) {
+  if first == second { return }
+  expect with_groups(first, second) == "reservations[2].group: is spelled \"{first}\" elsewhere"
+}
+
+test "no letter makes a second group by its case or its encoding" {
+  var tried = 0
+  for code in 0..0x110000 {
+    c = Char.of(u32(code)) else continue
+    if not (unicode.is_upper(c) or unicode.is_lower(c)) { continue }
+    tried += 1
+    for cased in [unicode.upper("{c}"), unicode.lower("{c}")] {
+      expect_one_group("{c}", unicode.nfc(cased))
+      expect_one_group("{c}", unicode.nfd(cased))
+    }
+  }
+
+  expect tried > 2000
+}
+
+// A mark below the letter is encoded before its dot.
+test "every kind of i is one letter, in any encoding and with any accent" {
+  letters = ["i", "ı", "I", "İ", "I\u{307}", "i\u{307}", "ı\u{307}", "I\u{200b}\u{307}"]
+  accents = ["", "\u{301}", "\u{302}", "\u{323}", "\u{328}", "\u{328}\u{301}"]
+  accent = each(accents)
+  first = "K{each(letters)}{accent}z"
+  for letter in letters {
+    second = "K{letter}{accent}z"
+    for form in [second, unicode.nfc(second), unicode.nfd(second)] { expect_one_group(first, form) }
+    for other in accents.filter(mark => mark != accent) {
+      expect with_groups(first, "K{letter}{other}z") == "nothing"
+    }
+  }
+}
+
+test "a dot that isn't an i's own still tells names apart" {
+  (plain, dotted) = each(("Liza", "Liża"), ("Lí", "Lí\u{307}"))
+  expect with_groups(plain, dotted) == "nothing"
+}
+
 test "names that can be told apart are two groups" {
   other = each("AeroLab", "A\u{e9}ro Lab", "Aero-Lab", "Aero Lab 2", "Wind\u{a0}Lab", "a\u{200c}b")
   expect with_groups("Aero Lab", other) == "nothing"
