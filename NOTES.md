@@ -107,7 +107,8 @@ None.
 - A file is refused, at its first mistake, for:
   - an unknown field, a blank name or id, or a reservation id that's used twice
   - two group names that differ only in case, in invisible characters, in the kind or number of
-    spaces at their ends or between their words, or in how an accent is encoded
+    spaces at their ends or between their words, or in how an accent is encoded. Here i, ı, I and İ
+    are one letter, however they're encoded, so "Kır" and "Kir" can't be two groups
   - a date with no time, a year that doesn't have four digits, a part of a minute, a time with 60
     seconds, or a span that doesn't end after it starts
   - a time with no offset that a clock change skips or repeats

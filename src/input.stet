@@ -43,7 +43,7 @@ data WrittenSpan { from: Text, to: Text }
 type Reader {
   clocks: Zone,
   ids: Set<Text> = Set(),
-  spellings: Map<Text, Text> = Map(),  // Each group's name as first written, by its name key.
+  spellings: Map<Text, Text> = Map(),  // Each group's name as first written, by its spelling key.
 }
 
 // Whether a span lasts no more than the 8,640 hours that a file may give it.
@@ -116,7 +116,7 @@ fn Reader.occupancy(edit self, path: Str, written: WrittenOccupancy) -> Occupanc
 
 // Two spellings would count as two groups, and one would seem to displace the other.
 fn Reader.group(edit self, path: Str, name: Text) -> Text {
-  first = @spellings.get_or_insert(unicode.name_key(as_seen(name)), name)
+  first = @spellings.get_or_insert(spelling_key(name), name)
   if first == name { return name }
   hint = if as_seen(first) == as_seen(name) {
     ", with other spaces or unseen characters"
@@ -126,6 +126,27 @@ fn Reader.group(edit self, path: Str, name: Text) -> Text {
 
   fail Invalid { path: "{path}.group", reason: "is spelled {json.quote(first)} elsewhere{hint}" }
 }
+
+const dot_above: Char = '\u{307}'
+
+// Returns the same key for all spellings of a name. Turkish pairs i with İ and ı with I, so all
+// four count as one letter.
+fn spelling_key(name: Str) -> Text {
+  folded = unicode.name_key(as_seen(name))
+  if folded.is_ascii() { return folded }
+
+  // Decomposed, İ is an i and a dot, with any marks that go below the letter between them.
+  var key = "", is_after_i = false
+  for c in unicode.nfd(folded).replace("ı", "i").chars {
+    if is_after_i and c == dot_above { continue }
+    key.push_char(c)
+    is_after_i = c == 'i' or (is_after_i and sorts_before_dot(c))
+  }
+
+  key
+}
+
+fn sorts_before_dot(c: Char) -> Bool { unicode.nfd("{dot_above}{c}") == "{c}{dot_above}" }
 
 // Returns a name without its invisible characters, and with one plain space between its words.
 fn as_seen(name: Str) -> Text {

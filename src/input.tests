@@ -131,7 +131,10 @@ test "every control character is a space or invisible, anywhere in a name or an 
 
 fn expect_one_group(first: Str, second: Str) {
   if first == second { return }
-  expect with_groups(first, second) == "reservations[2].group: is spelled \"{first}\" elsewhere"
+  look_alike = first.replace("\u{200b}", "") == second.replace("\u{200b}", "")
+  hint = if look_alike { ", with other spaces or unseen characters" } else { "" }
+  expect with_groups(first, second)
+    == "reservations[2].group: is spelled \"{first}\" elsewhere{hint}"
 }
 
 test "no letter makes a second group by its case or its encoding" {
