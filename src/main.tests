@@ -920,3 +920,10 @@ test "a Turkish name in capitals doesn't make a second group" with scenarios {
       == refused("occupancy[2].group: is spelled \"{name}\" elsewhere")
   })
 }
+
+test "a range of hours isn't read as a time with an offset" with scenarios {
+  with_tool(() => {
+    expect run_changed("03-04T15:00", "03-04T15:00-18:00")
+      == refused("occupancy[2].to: must have an offset from -12:00 to +14:00")
+  })
+}
