@@ -49,6 +49,30 @@ test "in every form, a time is read just when its seconds are zero" {
   }
 }
 
+fn problem_with(written: Str) -> Text {
+  _ = read(written, berlin()) catch problem { return problem.message }
+  "nothing"
+}
+
+test "in every form, an offset is read just when it's from -12:00 to +14:00" {
+  start = each("2027-03-04T15:00", "2027-03-04 15:00:00 ", "2027-W09-4T15:00:00.0")
+  (sign, direction) = each(("+", 1), ("-", -1))
+  for size in 0..100 * 60 {
+    (hh, mm) = ((size / 60).zero_pad(2), (size % 60).zero_pad(2))
+    var forms: List<Text> = ["{hh}:{mm}", "{hh}{mm}", "{hh}:{mm}[Etc/GMT-6]"]
+    if mm == "00" { forms.push(hh) }
+    offset = direction * size
+    for form in forms {
+      written = "{start}{sign}{form}"
+      if -720 <= offset <= 840 {
+        expect read(written, berlin()) == utc("2027-03-04T15:00") - offset
+      } else {
+        expect problem_with(written) == "must have an offset from -12:00 to +14:00"
+      }
+    }
+  }
+}
+
 test "the limits are on the year as it's written" {
   expect read("2199-12-31T24:00", berlin()) == utc("2199-12-31T23:00")
   expect read("2199-12-31T23:00-05:00", berlin()) == utc("2200-01-01T04:00")
