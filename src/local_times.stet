@@ -6,6 +6,7 @@ pub table Problem | message: Str {
   malformed       | "must be a date and a time, such as 2027-03-01T08:00"
   partial_minute  | "must be a whole minute"
   out_of_range    | "must be in the years 1900 to 2199"
+  wrong_offset    | "must have an offset from -12:00 to +14:00"
   skipped         | "never happens, because the clocks go forward"
   ambiguous       | "happens twice, because the clocks go back, so add its offset, such as +01:00"
 }
@@ -14,7 +15,7 @@ pub table Problem | message: Str {
 pub fn read(text: Str, clocks: Zone) -> Minute {
   // A date alone could mean either end of that day, and the bills would differ.
   if not text.has(':') { fail Problem.malformed }
-  parsed = zone.parse_iso8601(text) else fail Problem.malformed
+  parsed = zone.parse_iso8601(text) else fail why_unparsed(text)
 
   // The year is read from the text, since 24:00 or a week date may be parsed into another one.
   if text.first_bytes(4).to_int() is not some(1900..=2199) { fail Problem.out_of_range }
@@ -26,11 +27,31 @@ pub fn read(text: Str, clocks: Zone) -> Minute {
   }
 
   if moment.ms() % 60_000 != 0 or parsed.extra_nanos != 0 { fail Problem.partial_minute }
+
+  // Any other is most likely a range of hours, as in 15:00-18:00.
+  if parsed.offset is some(seconds) and not (-12 * 3600 <= seconds <= 14 * 3600) {
+    fail Problem.wrong_offset
+  }
+
   Minute.of(moment.ms() / 60_000) else panic("every minute of those years is a Minute")
 }
 
 const date_ends = ascii_set("Tt ")
 const clock_chars = ascii_set("0123456789:")
+const signs = ascii_set("+-")
+
+// The parser gives no reason when it refuses a time.
+fn why_unparsed(text: Str) -> Problem {
+  if has_day_long_offset(text) { :wrong_offset } else { :malformed }
+}
+
+// Whether a time is followed by an offset of 24 hours or more, as in 18:00-24:00.
+fn has_day_long_offset(text: Str) -> Bool {
+  start = text.find_in(date_ends) else return false
+  sign = start + (text[start..].find_in(signs) else return false)
+  text[sign + 1..].first_bytes(2).to_int() is some(24..=99)
+    and zone.parse_iso8601(text[..sign].trim_end()) is not none
+}
 
 // Whether an ISO 8601 time has 60 seconds, which the parser turns into the next whole minute.
 fn has_leap_second(text: Str) -> Bool {
