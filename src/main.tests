@@ -927,3 +927,10 @@ test "a range of hours isn't read as a time with an offset" with scenarios {
       == refused("occupancy[2].to: must have an offset from -12:00 to +14:00")
   })
 }
+
+test "a shift can't close a ten-thousandth of a second past the minute" with scenarios {
+  with_tool(() => {
+    expect run_changed(`"18:00"`, `"18:00:00.0001"`)
+      == refused("staffing.closes: must be a whole minute")
+  })
+}
