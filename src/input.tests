@@ -208,6 +208,27 @@ test "a mistake in the settings is refused, with its place" {
     == ": must be JSON, but has a syntax error at line 36, column 3"
 }
 
+test "a shift's time is read just when it's a whole minute, however many digits it has" {
+  (field, clock) = each(("opens", "08:00"), ("closes", "18:00"))
+  var rests = List.filled_by(60, seconds => (":{seconds.zero_pad(2)}", seconds == 0))
+  for zeros in 0..25 {
+    for digit in 0..10 {
+      fraction = "0".repeat(zeros) + "{digit}"
+      rests += [(":00.{fraction}", digit == 0), (":00.{fraction}0", digit == 0)]
+    }
+  }
+
+  for (rest, is_whole) in rests {
+    expect mistake("\"{clock}\"", "\"12:34{rest}\"")
+      == if is_whole { "nothing" } else { "staffing.{field}: must be a whole minute" }
+  }
+
+  for other in ["", "8:00", "24:00", "12:34Z", "12:34:00."] {
+    expect mistake("\"{clock}\"", "\"{other}\"")
+      == "staffing.{field}: must be a time of day, such as 09:30"
+  }
+}
+
 fn with_changeover(value: Str) -> List<u8> {
   example.replace(`"cancellation_fees"`, "\"changeover_minutes\": {value}, \"cancellation_fees\"")
 }
