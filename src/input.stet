@@ -17,7 +17,11 @@ pub data Invalid { path: Text, reason: Text }
 const max_days = 360
 
 type Name = Text where not as_seen(it).is_empty(), "can't be blank"
-type ClockTime = time.TimeOfDay where it.second == 0 and it.ms == 0, "must be a whole minute"
+
+// This is checked as it's written, since a TimeOfDay drops whatever is below a millisecond.
+type ClockTime = Text
+  where time.TimeOfDay.parse(it) is not none, "must be a time of day, such as 09:30",
+    has_zero_seconds(it), "must be a whole minute"
 
 data File is Json {
   time_zone: Text,
@@ -69,8 +73,8 @@ pub fn read(source: [u8]) -> Records {
     zone: clocks,
     working_days: file.staffing.working_days,
     holidays: Set.of(file.staffing.holidays),
-    opens: file.staffing.opens,
-    closes: file.staffing.closes,
+    opens: time_of_day(file.staffing.opens),
+    closes: time_of_day(file.staffing.closes),
   }
 
   var reader = Reader { clocks }, found = Records { calendar, tariff: file.tariff }
@@ -91,6 +95,15 @@ pub fn read(source: [u8]) -> Records {
   }
 
   found
+}
+
+fn has_zero_seconds(clock: Str) -> Bool {
+  seconds = clock.split(':').get(2) else return true
+  seconds.bytes.all(c => c is '0' | '.')
+}
+
+fn time_of_day(written: ClockTime) -> time.TimeOfDay {
+  time.TimeOfDay.parse(written) else panic("every ClockTime is a time of day")
 }
 
 fn Reader.reservation(edit self, path: Str, written: WrittenReservation) -> Reservation {
