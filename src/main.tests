@@ -934,3 +934,10 @@ test "a shift can't close a ten-thousandth of a second past the minute" with sce
       == refused("staffing.closes: must be a whole minute")
   })
 }
+
+test "a year with five digits is refused for its year" with scenarios {
+  with_tool(() => {
+    expect run_changed("2027-03-04T15:00", "20277-03-04T15:00")
+      == refused("occupancy[2].to: must be in the years 1900 to 2199")
+  })
+}
