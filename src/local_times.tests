@@ -82,6 +82,29 @@ test "the limits are on the year as it's written" {
   expect read(outside, berlin()) fails :out_of_range
 }
 
+test "a year outside the limits is named, however many digits it has" (drawn: Int) {
+  rest = each("-03-04T15:00", "-02-29 15:00:00Z", "-W53-4T15:00+01:00", "-063T15:00")
+  var years: List<Text> = ["2", "27", "027", "20277", "22027", "+20277", "-2027", "2027".repeat(9)]
+  if not (1900 <= drawn <= 2199) and "{drawn}".size != 4 { years.push("{drawn}") }
+  for year in years { expect read("{year}{rest}", berlin()) fails :out_of_range }
+}
+
+test "a time that's wrong in another way isn't blamed on its year or its offset" {
+  written = each(
+    "04-03-2027T15:00",
+    "-03-04T15:00",
+    "--03-04T15:00",
+    "02027-03-04T15:00",
+    "20270304T15:00",
+    "20277-03-04",
+    "15:00-24:00",
+    "Thu 2027-03-25T15:00",
+    "2027-03-04T15:00+01:60",
+    "2027-03-04T15:00-",
+  )
+  expect read(written, berlin()) fails :malformed
+}
+
 // Berlin's clocks weren't a whole number of minutes from UTC in the year 27.
 test "a wrong year is named before what the clocks did in it" {
   expect read(each("0027-03-01T08:00", "2227-03-25T02:30"), berlin()) fails :out_of_range
