@@ -101,6 +101,8 @@ None.
   A shift that a clock change skips altogether isn't a day of notice.
 - A time's year is the one that's written, so `2199-12-31T24:00` is inside the limits. The 360 days
   cover all of a reservation, canceled or not. Holidays may be in any year.
+- A year outside the limits gets "must be in the years 1900 to 2199" whatever its length, as 27 and
+  20277 do.
 - Of several clashes between groups, the earliest is reported.
 - Control characters are invisible, except U+0009 to U+000D and U+0085, which are spaces. A name or
   an id with only spaces and invisible characters is blank.

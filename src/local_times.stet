@@ -18,7 +18,7 @@ pub fn read(text: Str, clocks: Zone) -> Minute {
   parsed = zone.parse_iso8601(text) else fail why_unparsed(text)
 
   // The year is read from the text, since 24:00 or a week date may be parsed into another one.
-  if text.first_bytes(4).to_int() is not some(1900..=2199) { fail Problem.out_of_range }
+  if not is_allowed_year(text.first_bytes(4)) { fail Problem.out_of_range }
   if has_leap_second(text) { fail Problem.partial_minute }
   moment = match parsed.moment_in(clocks) {
     :unique(only) => only
@@ -38,12 +38,28 @@ pub fn read(text: Str, clocks: Zone) -> Minute {
 
 const date_ends = ascii_set("Tt ")
 const clock_chars = ascii_set("0123456789:")
+const year_chars = ascii_set("0123456789")
 const signs = ascii_set("+-")
 
 // The parser gives no reason when it refuses a time.
 fn why_unparsed(text: Str) -> Problem {
+  if has_wrong_year(text) { return :out_of_range }
   if has_day_long_offset(text) { :wrong_offset } else { :malformed }
 }
+
+// Whether a time's year is outside the limits, and another would let it be parsed. The parser only
+// takes years of four digits.
+fn has_wrong_year(text: Str) -> Bool {
+  start = text.skip(0, signs)
+  end = text.skip(start, year_chars)
+
+  // 2020 has every date, since it has a leap day and 53 weeks.
+  start < end
+    and not is_allowed_year(text[..end])
+    and zone.parse_iso8601("2020{text[end..]}") is not none
+}
+
+fn is_allowed_year(year: Str) -> Bool { year.to_int() is some(1900..=2199) }
 
 // Whether a time is followed by an offset of 24 hours or more, as in 18:00-24:00.
 fn has_day_long_offset(text: Str) -> Bool {
