@@ -941,3 +941,19 @@ test "a year with five digits is refused for its year" with scenarios {
       == refused("occupancy[2].to: must be in the years 1900 to 2199")
   })
 }
+
+test "the help offers standard input once for each file, and never standard output" with scenarios {
+  expected = """
+    usage: tunnel-bills [options] FILE
+    Bills research groups for wind tunnel time.
+      FILE             the records as JSON, or - for standard input
+      --timeline       show who is charged for each stretch of time, in place of the bills
+      --month YYYY-MM  cover just this month
+      --billed OLD     the records as last invoiced, for corrections, or - for standard input
+      --csv            print the month's bills as CSV
+      -h, --help
+
+    """
+  option = each("--help", "-h")
+  with_tool(() => { expect run_command(option) == printed(expected) })
+}
