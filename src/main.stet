@@ -44,7 +44,12 @@ type Refusal { reason: Text }
 // Exits with 1 if the records can't be billed, and with 2 for a wrong option or
 // a failed read or write.
 fn main() -> u8 {
-  options = cli.read<Options>("tunnel-bills") catch e { return cli.report(e) }
+  options = cli.read<Options>("tunnel-bills", prints_help: false) catch e {
+    if e.reason is not :help { return cli.report(e) }
+    print_help(e.help)
+    return 0
+  }
+
   output = render(options) catch e {
     return match e {
       Refusal(refusal) => io.report(1, "tunnel-bills: {system.unquoted_line(refusal.reason)}")
@@ -55,6 +60,13 @@ fn main() -> u8 {
   io.with_stdout(add => add(output.text)) catch e { return io.report(2, "tunnel-bills: {e}") }
   if output.warning is some(warning) { io.print_error("tunnel-bills: warning: {warning}") }
   0
+}
+
+// cli offers standard output for any option that takes a dash, but --billed is only read.
+fn print_help(lines: [LogLine]) {
+  for line in lines {
+    Console.print("{line}".trim_suffix(" (- for standard input or output)"))
+  }
 }
 
 fn render(options: Options) -> Output {
