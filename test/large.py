@@ -36,7 +36,11 @@ def totals(*options, **records):
     done = subprocess.run(
         [os.environ["PROGRAM"], *options, "-"], input=file_with(**records), stdout=subprocess.PIPE, text=True, check=True
     )
-    return [line.split()[-1] for line in done.stdout.splitlines() if line.startswith("  Total")]
+    return totals_in(done.stdout)
+
+
+def totals_in(bills):
+    return [line.split()[-1] for line in bills.splitlines() if line.startswith("  Total")]
 
 
 def corrected_totals(month, today, billed):
@@ -97,7 +101,23 @@ def the_longest_changeovers_after_the_shortest_stays():
     assert found == ["60.00"] * 999 + ["539.67"], found
 
 
+def a_century_of_late_visits_with_the_fan_left_on():
+    days = range(0, 36_500 * 24, 24)
+    file = file_with(
+        changeover_minutes=60,
+        reservations=[span(h + 12, h + 15, id=f"b{h}", group="b") for h in days],
+        occupancy=[span(h + 8, h + 12, group="a") for h in days],
+        fan_runs=[span(h + 11, h + 14) for h in reversed(days)],
+    )
+    done = subprocess.run([os.environ["PROGRAM"], "-"], input=file, capture_output=True, text=True, check=True)
+    found = totals_in(done.stdout)
+    assert found == [f"{amount * len(days)}.00" for amount in [3 * 20 + 50 + 20, 2 * 10]], found
+    warning = "the fan ran for 73000:00 with nobody in the tunnel, first at 2001-01-01 12:00"
+    assert done.stderr == f"tunnel-bills: warning: {warning}\n", done.stderr
+
+
 a_century_of_busy_days()
 the_longest_reservations_through_all_the_years()
 a_thousand_cancellations_of_the_same_time()
 the_longest_changeovers_after_the_shortest_stays()
+a_century_of_late_visits_with_the_fan_left_on()
