@@ -88,12 +88,6 @@ pub proof fn only_a_late_group_pays_for_the_wait(
     == (charge == Charge { group, use: :changeover } and not promises.is_faulty(records, minute))
 
   prove every stay in records.occupancy { occupies(records, stay.group, stay.span.to - 1) }
-  prove promises.follows_late_visit(records, minute)
-  prove every payer: Text {
-    promises.owes_changeover(records, payer, minute)
-      == (payer == group and not promises.is_faulty(records, minute))
-  }
-
   prove promises.is_faulty(records, minute) or promises.owes_changeover(records, group, minute)
 }
 

@@ -173,6 +173,8 @@ fn Records.marks(self) -> List<Mark> {
   }
 
   all = recorded + @staffing(recorded)
+
+  // Each kind of fact comes from just one of those lists.
   prove every minute: Int {
     is_marked(all, :fault, minute) == promises.is_faulty(self, minute)
   }
@@ -246,7 +248,6 @@ fn Records.changeover_marks(self, take prior: List<Mark>) -> List<Mark> {
 
   // The extra mark only makes the timeline go on after the last record. Its staffing isn't used.
   marks = prior + [Mark { span: all_time, fact: :staffed }]
-  prove every minute: Int { has_priors(self, marks, minute) }
   stretches = timeline.lay_out(marks)
   proof all_time_is_unbroken(stretches)
   prove every stretch in stretches {
@@ -341,7 +342,6 @@ fn Records.given_up(self, reservation: Reservation) -> List<Mark> {
   steps = @calendar.notice_steps(at, span.to)
   var parts = List<Mark>(), from = span.from
   while from < span.to {
-    invariant span.from <= from <= span.to
     invariant from == span.to or promises.part_start(self, at, span.from, from) == from
     invariant every mark in parts { is_part(self, reservation, mark) }
     invariant every minute in span.from..from { is_covered(parts, minute) }

@@ -13,8 +13,6 @@ spec fn is_part(records: Records, reservation: Reservation, mark: Mark) -> Bool 
 proof fn count_passes_step(steps: [Minute], days: Int, minute: Int) {
   require steps.is_sorted(), 0 <= days < steps.size
   claim (steps.count(step => step <= minute) > days) == (steps[days] <= minute)
-
-  if steps[days] <= minute { prove steps[..days].count(step => step <= minute) == days }
 }
 
 proof fn one_fee_is_one_part(records: Records, at: Int, first: Int, from: Int, to: Int) {
