@@ -1,4 +1,6 @@
 # Reviews
+Each review describes the program at its own commit. Both bugs have since been fixed, and the owner
+has settled the first review's gap 1, and the second's gaps 2, 3 and 5.
 
 ## 2027-01-07, at cae40e2
 One small bug, and some gaps for the owner. The cases use the zone, staffing and tariff of
