@@ -41,7 +41,8 @@ None.
 - A visit with no reservation at all ends late. One that begins outside its group's reservations
   and ends inside one doesn't.
 - In time that the group itself holds or canceled, its changeover is charged in place of idle time
-  or a fee. So that minute costs the same whether it's kept or canceled (rule 6).
+  or a fee, unless a later visit's changeover takes the minute. So canceling doesn't make that
+  minute dearer (rule 6).
 - Where two groups' changeovers overlap in time that nobody holds, the group that left last pays.
 - A bill's changeover lines come after its overruns and before its cancellation fees, with staffed
   first. Each covers all of the group's visits.
@@ -109,8 +110,8 @@ None.
 - A file is refused, at its first mistake, for:
   - an unknown field, a blank name or id, or a reservation id that's used twice
   - two group names that differ only in case, in invisible characters, in the kind or number of
-    spaces at their ends or between their words, or in how an accent is encoded. Here i, ı, I and İ
-    are one letter, however they're encoded, so "Kır" and "Kir" can't be two groups
+    spaces at their ends or between their words, or in how an accent is encoded. Here i, ı, I and
+    İ are one letter, however they're encoded, so "Kır" and "Kir" can't be two groups
   - a date with no time, a year that doesn't have four digits, a part of a minute, a time with 60
     seconds, or a span that doesn't end after it starts
   - a time with no offset that a clock change skips or repeats
