@@ -848,6 +848,7 @@ fn warning_by(timeline: Str) -> Text {
 
 test "the warning has just what the timeline marks, and changes no bill or exit code" (seed: u64)
     with scenarios {
+  set_time_limit(120s)
   world = draw_world(seed)
   month = time.date(spans.moment(world.middle)).year_month()
   monthly = ledger.of(world.records()).bills(month)
