@@ -1,12 +1,13 @@
 // What the facility manager recorded, and the timeline that follows from it.
-part lemmas/changeovers, lemmas/parts, lemmas/scenes
+part lemmas/changeovers, lemmas/scenes
 
 import ./calendar { Calendar, Month }
+import ./cancellations
 import ./promises
 import ./rules { Cancellation, Charge, Scene }
 import ./spans { Minute, Span, all_time }
 import ./tariff { Tariff }
-import ./timeline { Clash, Fact, Mark, Stretch, is_marked, shows }
+import ./timeline { Clash, Fact, Mark, Stretch, is_covered, is_marked, shows }
 
 // A cancellation gives up the minutes from `canceled_at` on. The group still holds any before it.
 pub data Reservation { id: Text, group: Text, span: Span, canceled_at: Minute? = none }
@@ -144,10 +145,6 @@ spec fn agree(records: Records, marks: [Mark], minute: Int) -> Bool {
     }
 }
 
-spec fn is_covered(marks: [Mark], minute: Int) -> Bool {
-  any mark in marks { mark.span.has(minute) }
-}
-
 fn Records.marks(self) -> List<Mark> {
   claim if succeeds {
     every minute: Int { agree(self, result, minute) }
@@ -157,7 +154,7 @@ fn Records.marks(self) -> List<Mark> {
   claim if fails Clash(clash) { promises.has_clash(self, clash) }
 
   held = @held_marks()
-  canceled = @canceled_marks()
+  canceled = cancellations.marks(self)
   stays = @occupancy.map(stay => Mark { span: stay.span, fact: :occupied(stay.group) })
   fans = @fan_runs.map(span => Mark { span, fact: :fan_on })
   faults = @faults.map(span => Mark { span, fact: :fault })
@@ -219,23 +216,6 @@ fn Records.held_marks(self) -> List<Mark> {
   }
 
   @reservations.filter_map(reservation => reservation.held())
-}
-
-fn Records.canceled_marks(self) -> List<Mark> {
-  claim every mark in result { mark.fact is :canceled(_) }
-  claim every minute: Int {
-    every terms: Cancellation {
-      is_marked(result, :canceled(terms), minute) == promises.is_canceled(self, terms, minute)
-    }
-  }
-
-  claim every minute: Int {
-    every each in @reservations {
-      if promises.is_given_up(each, minute) { is_covered(result, minute) }
-    }
-  }
-
-  @reservations.flat_map(reservation => @given_up(reservation))
 }
 
 // Returns marks for just the minutes of each changeover that are charged, so that the rest don't
@@ -320,77 +300,6 @@ fn Reservation.held(self) -> Mark? {
   }
 
   Mark { span: try @span.part(@span.from, @canceled_at else @span.to), fact: :held(@group) }
-}
-
-// Returns a mark for each part of a cancellation, which is all of its minutes with one fee.
-fn Records.given_up(self, reservation: Reservation) -> List<Mark> {
-  claim every mark in result { mark.fact is :canceled(_) }
-  claim every minute: Int {
-    every terms: Cancellation {
-      is_marked(result, :canceled(terms), minute)
-        == (promises.is_given_up(reservation, minute)
-          and promises.are_terms_of(self, reservation, terms, minute))
-    }
-  }
-
-  claim every minute: Int {
-    if promises.is_given_up(reservation, minute) { is_covered(result, minute) }
-  }
-
-  at = reservation.canceled_at else return []
-  span = reservation.span.part(at, reservation.span.to) else return []
-  steps = @calendar.notice_steps(at, span.to)
-  var parts = List<Mark>(), from = span.from
-  while from < span.to {
-    invariant from == span.to or promises.part_start(self, at, span.from, from) == from
-    invariant every mark in parts { is_part(self, reservation, mark) }
-    invariant every minute in span.from..from { is_covered(parts, minute) }
-
-    notice_days = steps.count(step => step <= from)
-    to = fee_falls_at(@tariff, steps, notice_days) else span.to
-    cancellation = Cancellation {
-      reservation: reservation.id,
-      group: reservation.group,
-      at,
-      notice_days,
-      percent: @tariff.fee_percent(notice_days),
-    }
-
-    proof one_fee_is_one_part(self, at, span.from, from, to)
-    parts.push(Mark { span: Span { from, to }, fact: :canceled(cancellation) })
-    from = to
-  }
-
-  parts
-}
-
-// Returns the first of a cancellation's steps of notice that has a lower fee than `notice_days`.
-fn fee_falls_at(tariff: Tariff, steps: [Minute], notice_days: Size) -> Minute? {
-  proved require steps.is_sorted()
-  claim if result is some(step) { steps.has(step) }
-
-  // The fee is lower from there on, and at no minute before.
-  claim every minute: Int {
-    (tariff.fee_percent(steps.count(step => step <= minute)) < tariff.fee_percent(notice_days))
-      == (result is some(step) and step <= minute)
-  }
-
-  percent = tariff.fee_percent(notice_days)
-  for days in notice_days..steps.size {
-    invariant tariff.fee_percent(days) >= percent
-
-    if tariff.fee_percent(days + 1) < percent {
-      prove every minute: Int {
-        (steps.count(step => step <= minute) > days) == (steps[days] <= minute)
-      } by {
-        count_passes_step(steps, days, minute)
-      }
-
-      return steps[days]
-    }
-  }
-
-  none
 }
 
 fn period_of(marks: [Mark]) -> Span? {

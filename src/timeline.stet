@@ -25,6 +25,10 @@ pub spec fn is_marked(marks: [Mark], fact: Fact, minute: Int) -> Bool {
   any mark in marks { mark.fact == fact and mark.span.has(minute) }
 }
 
+pub spec fn is_covered(marks: [Mark], minute: Int) -> Bool {
+  any mark in marks { mark.span.has(minute) }
+}
+
 pub spec fn shows(scene: Scene, fact: Fact) -> Bool {
   match fact {
     :staffed => scene.is_staffed

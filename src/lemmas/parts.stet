@@ -1,5 +1,5 @@
 // Why cutting a cancellation where its fee falls gives each minute its own terms.
-part of records
+part of cancellations
 
 // Whether a mark has only minutes that the reservation gave up, and the terms of each.
 spec fn is_part(records: Records, reservation: Reservation, mark: Mark) -> Bool {
