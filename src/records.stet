@@ -66,16 +66,11 @@ pub fn Records.stretches(self) -> List<Stretch> fails Clash {
   stretches = timeline.lay_out(marks)
   prove every stretch in stretches {
     every minute in stretch.span.from..stretch.span.to {
-      promises.is_fair(self, stretch.scene.charge(), minute)
+      is_exact(self, stretch.scene, minute)
+        and promises.is_fair(self, stretch.scene.charge(), minute)
     }
   } by {
-    charge_is_fair(self, marks, stretch.scene, minute)
-  }
-
-  prove every stretch in stretches {
-    every minute in stretch.span.from..stretch.span.to { is_exact(self, stretch.scene, minute) }
-  } by {
-    charge_is_owed(self, marks, stretch.scene, minute)
+    charge_is_owed_and_fair(self, marks, stretch.scene, minute)
   }
 
   stretches
@@ -122,22 +117,28 @@ pub spec fn is_exact(records: Records, scene: Scene, minute: Int) -> Bool {
   }) and if scene.charge() is not none { scene.is_staffed == records.calendar.is_staffed(minute) }
 }
 
-// Whether the marks say what the records do about a minute.
-spec fn agree(records: Records, marks: [Mark], minute: Int) -> Bool {
+// Whether the marks have just the faults, reservations and stays that the records have for a
+// minute. Those decide who pays for it.
+internal spec fn agree_on_who_pays(records: Records, marks: [Mark], minute: Int) -> Bool {
   is_marked(marks, :fault, minute) == promises.is_faulty(records, minute)
-    and is_marked(marks, :fan_on, minute) == promises.is_fan_on(records, minute)
     and (every group: Text {
       is_marked(marks, :held(group), minute) == promises.holds(records, group, minute)
     })
-    and (every group: Text {
-      is_marked(marks, :occupied(group), minute) == promises.occupies(records, group, minute)
+    and (every terms: Cancellation {
+      is_marked(marks, :canceled(terms), minute) == promises.is_canceled(records, terms, minute)
     })
+    and every group: Text {
+      is_marked(marks, :occupied(group), minute) == promises.occupies(records, group, minute)
+    }
+}
+
+// Whether the marks say all that the records do about a minute.
+spec fn agree(records: Records, marks: [Mark], minute: Int) -> Bool {
+  agree_on_who_pays(records, marks, minute)
+    and is_marked(marks, :fan_on, minute) == promises.is_fan_on(records, minute)
     and (every group: Text {
       is_marked(marks, :changeover(group), minute)
         == promises.owes_changeover(records, group, minute)
-    })
-    and (every terms: Cancellation {
-      is_marked(marks, :canceled(terms), minute) == promises.is_canceled(records, terms, minute)
     })
     and if promises.is_claimed(records, minute) {
       is_covered(marks, minute)
@@ -221,7 +222,7 @@ fn Records.held_marks(self) -> List<Mark> {
 // Returns marks for just the minutes of each changeover that are charged, so that the rest don't
 // cut the timeline. `prior` has the reservations, stays and faults, which decide who pays.
 fn Records.changeover_marks(self, take prior: List<Mark>) -> List<Mark> {
-  proved require every minute: Int { has_priors(self, prior, minute) }
+  proved require every minute: Int { agree_on_who_pays(self, prior, minute) }
   proved require every mark in prior { mark.fact is not :changeover(_) }
   claim if succeeds { are_changeovers(self, result, all_time.to) }
   claim if fails Clash(clash) { promises.has_clash(self, clash) }
@@ -230,21 +231,17 @@ fn Records.changeover_marks(self, take prior: List<Mark>) -> List<Mark> {
   marks = prior + [Mark { span: all_time, fact: :staffed }]
   stretches = timeline.lay_out(marks)
   proof all_time_is_unbroken(stretches)
-  prove every stretch in stretches {
-    every minute in stretch.span.from..stretch.span.to { shows_priors(self, stretch.scene, minute) }
-  } by {
-    scene_has_priors(self, marks, stretch.scene, minute)
-  }
-
-  @changeovers_in(stretches)
+  @changeovers_in(stretches, proof_only(marks))
 }
 
-fn Records.changeovers_in(self, stretches: [Stretch]) -> List<Mark> {
+fn Records.changeovers_in(
+  self,
+  stretches: [Stretch],
+  recorded: ProofOnly<List<Mark>>,
+) -> List<Mark> {
   proved require is_unbroken(stretches)
-  proved require every stretch in stretches {
-    every minute in stretch.span.from..stretch.span.to { shows_priors(self, stretch.scene, minute) }
-  }
-
+  proved require every minute: Int { agree_on_who_pays(self, recorded, minute) }
+  proved require every stretch in stretches { timeline.is_faithful(stretch, recorded) }
   claim are_changeovers(self, result, all_time.to)
 
   var marks = List<Mark>(), left_at = Map<Text, Minute>(), last_to_leave: Text? = none
@@ -254,7 +251,7 @@ fn Records.changeovers_in(self, stretches: [Stretch]) -> List<Mark> {
     invariant was_late == left_late(self, left_at, last_to_leave)
     invariant are_changeovers(self, marks, end_of(stretches, at))
 
-    proof stays_are_the_occupants(self, stretch)
+    proof stays_are_the_occupants(self, recorded, stretch)
     prove every minute in stretch.span.from..stretch.span.to {
       every group: Text {
         promises.owes_changeover(self, group, minute)
@@ -263,7 +260,7 @@ fn Records.changeovers_in(self, stretches: [Stretch]) -> List<Mark> {
             and left <= minute < left + @tariff.changeover_minutes)
       }
     } by {
-      candidate_owes_changeover(self, left_at, last_to_leave, stretch, group, minute)
+      candidate_owes_changeover(self, recorded, left_at, last_to_leave, stretch, group, minute)
     }
 
     if stretch.scene.occupant is some(group) {

@@ -13,49 +13,6 @@ spec fn are_changeovers(records: Records, marks: [Mark], end: Int) -> Bool {
     }
 }
 
-// Whether the marks have the records' faults, reservations and stays for a minute.
-spec fn has_priors(records: Records, marks: [Mark], minute: Int) -> Bool {
-  is_marked(marks, :fault, minute) == promises.is_faulty(records, minute)
-    and (every group: Text {
-      is_marked(marks, :held(group), minute) == promises.holds(records, group, minute)
-    })
-    and (every terms: Cancellation {
-      is_marked(marks, :canceled(terms), minute) == promises.is_canceled(records, terms, minute)
-    })
-    and every group: Text {
-      is_marked(marks, :occupied(group), minute) == promises.occupies(records, group, minute)
-    }
-}
-
-// The same, of a scene.
-spec fn shows_priors(records: Records, scene: Scene, minute: Int) -> Bool {
-  opaque
-  scene.has_fault == promises.is_faulty(records, minute)
-    and (every group: Text {
-      (scene.holder == group) == promises.holds(records, group, minute)
-    })
-    and (every group: Text {
-      scene.is_reserved_by(group) == promises.has_reserved(records, group, minute)
-    })
-    and every group: Text {
-      (scene.occupant == group) == promises.occupies(records, group, minute)
-    }
-}
-
-proof fn scene_has_priors(records: Records, marks: [Mark], scene: Scene, minute: Int) {
-  require has_priors(records, marks, minute)
-  require every fact: Fact { shows(scene, fact) == is_marked(marks, fact, minute) }
-  claim shows_priors(records, scene, minute)
-
-  prove every each in records.reservations {
-    if promises.is_given_up(each, minute) {
-      any terms in scene.cancellations { terms.group == each.group }
-    }
-  } by {
-    has_terms(records, each, minute)
-  }
-}
-
 // Where the first `count` stretches end.
 spec fn end_of(stretches: [Stretch], count: Int) -> Int {
   if 0 < count <= stretches.size { stretches[count - 1].span.to } else { all_time.from }
@@ -105,28 +62,30 @@ spec fn left_late(records: Records, left_at: Map<Text, Minute>, last: Text?) -> 
     and not promises.has_reserved(records, group, at - 1)
 }
 
-proof fn stays_are_the_occupants(records: Records, stretch: Stretch) {
-  require every minute in stretch.span.from..stretch.span.to {
-    shows_priors(records, stretch.scene, minute)
-  }
-
+proof fn stays_are_the_occupants(records: Records, marks: [Mark], stretch: Stretch) {
+  require every minute: Int { agree_on_who_pays(records, marks, minute) }
+  require timeline.is_faithful(stretch, marks)
   claim every stay in records.occupancy {
     if stay.span.from < stretch.span.to and stretch.span.from < stay.span.to {
       stretch.scene.occupant == stay.group
     }
   } by {
-    prove if stretch.span.from < stay.span.to {
-      promises.occupies(records, stay.group, max(stay.span.from, stretch.span.from))
-    }
+    first = max(stay.span.from, stretch.span.from)
+    if stretch.span.has(first) { scene_has_the_groups(records, marks, stretch.scene, first) }
   }
 
   claim if stretch.scene.occupant is some(group) {
     promises.occupies(records, group, stretch.span.to - 1)
+      and stretch.scene.is_reserved_by(group)
+        == promises.has_reserved(records, group, stretch.span.to - 1)
+  } by {
+    scene_has_the_groups(records, marks, stretch.scene, stretch.span.to - 1)
   }
 }
 
 proof fn candidate_owes_changeover(
   records: Records,
+  marks: [Mark],
   left_at: Map<Text, Minute>,
   last: Text?,
   stretch: Stretch,
@@ -134,20 +93,13 @@ proof fn candidate_owes_changeover(
   minute: Int,
 ) {
   require knows_leavers(records, left_at, last, stretch.span.from), stretch.span.has(minute)
-  require every each in stretch.span.from..stretch.span.to {
-    shows_priors(records, stretch.scene, each)
-  }
-
+  require every each: Int { agree_on_who_pays(records, marks, each) }
+  require timeline.is_faithful(stretch, marks)
   claim promises.owes_changeover(records, group, minute)
     == (stretch.scene.changeover_candidate(last, left_late(records, left_at, last)) == group
       and left_at.get(group) is some(at)
       and at <= minute < at + records.tariff.changeover_minutes)
 
-  stays_are_the_occupants(records, stretch)
-  prove every each in records.reservations {
-    if promises.is_held(each, minute) { promises.holds(records, each.group, minute) }
-  }
-
-  prove if stretch.scene.holder is some(holder) { promises.holds(records, holder, minute) }
-  prove if stretch.scene.occupant is some(occupant) { promises.occupies(records, occupant, minute) }
+  stays_are_the_occupants(records, marks, stretch)
+  scene_has_the_groups(records, marks, stretch.scene, minute)
 }
