@@ -1,8 +1,9 @@
 // What the facility manager recorded, and the timeline that follows from it.
-part lemmas/changeovers, lemmas/scenes
+part lemmas/scenes
 
 import ./calendar { Calendar, Month }
 import ./cancellations
+import ./changeovers
 import ./promises
 import ./rules { Cancellation, Charge, Scene }
 import ./spans { Minute, Span, all_time }
@@ -159,13 +160,13 @@ fn Records.marks(self) -> List<Mark> {
   stays = @occupancy.map(stay => Mark { span: stay.span, fact: :occupied(stay.group) })
   fans = @fan_runs.map(span => Mark { span, fact: :fan_on })
   faults = @faults.map(span => Mark { span, fact: :fault })
-  changeovers = if @tariff.changeover_minutes > 0 {
-    @changeover_marks(held + canceled + stays + faults)
+  after_stays = if @tariff.changeover_minutes > 0 {
+    changeovers.marks(self, held + canceled + stays + faults)
   } else {
     []
   }
 
-  recorded = held + canceled + stays + fans + faults + changeovers
+  recorded = held + canceled + stays + fans + faults + after_stays
   prove every minute: Int {
     if promises.is_claimed(self, minute) { is_covered(recorded, minute) }
   }
@@ -217,65 +218,6 @@ fn Records.held_marks(self) -> List<Mark> {
   }
 
   @reservations.filter_map(reservation => reservation.held())
-}
-
-// Returns marks for just the minutes of each changeover that are charged, so that the rest don't
-// cut the timeline. `prior` has the reservations, stays and faults, which decide who pays.
-fn Records.changeover_marks(self, take prior: List<Mark>) -> List<Mark> {
-  proved require every minute: Int { agree_on_who_pays(self, prior, minute) }
-  proved require every mark in prior { mark.fact is not :changeover(_) }
-  claim if succeeds { are_changeovers(self, result, all_time.to) }
-  claim if fails Clash(clash) { promises.has_clash(self, clash) }
-
-  // The extra mark only makes the timeline go on after the last record. Its staffing isn't used.
-  marks = prior + [Mark { span: all_time, fact: :staffed }]
-  stretches = timeline.lay_out(marks)
-  proof all_time_is_unbroken(stretches)
-  @changeovers_in(stretches, proof_only(marks))
-}
-
-fn Records.changeovers_in(
-  self,
-  stretches: [Stretch],
-  recorded: ProofOnly<List<Mark>>,
-) -> List<Mark> {
-  proved require is_unbroken(stretches)
-  proved require every minute: Int { agree_on_who_pays(self, recorded, minute) }
-  proved require every stretch in stretches { timeline.is_faithful(stretch, recorded) }
-  claim are_changeovers(self, result, all_time.to)
-
-  var marks = List<Mark>(), left_at = Map<Text, Minute>(), last_to_leave: Text? = none
-  var was_late = false
-  for at, stretch in stretches {
-    invariant knows_leavers(self, left_at, last_to_leave, end_of(stretches, at))
-    invariant was_late == left_late(self, left_at, last_to_leave)
-    invariant are_changeovers(self, marks, end_of(stretches, at))
-
-    proof stays_are_the_occupants(self, recorded, stretch)
-    prove every minute in stretch.span.from..stretch.span.to {
-      every group: Text {
-        promises.owes_changeover(self, group, minute)
-          == (stretch.scene.changeover_candidate(last_to_leave, was_late) == group
-            and left_at.get(group) is some(left)
-            and left <= minute < left + @tariff.changeover_minutes)
-      }
-    } by {
-      candidate_owes_changeover(self, recorded, left_at, last_to_leave, stretch, group, minute)
-    }
-
-    if stretch.scene.occupant is some(group) {
-      left_at[group] = stretch.span.to
-      last_to_leave = group
-      was_late = not stretch.scene.is_reserved_by(group)
-    }
-
-    group = stretch.scene.changeover_candidate(last_to_leave, was_late) else continue
-    from = left_at.get(group) else continue
-    span = stretch.span.part(from, from + @tariff.changeover_minutes) else continue
-    marks.push(Mark { span, fact: :changeover(group) })
-  }
-
-  marks
 }
 
 fn Records.staffing(self, recorded: [Mark]) -> List<Mark> {

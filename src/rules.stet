@@ -85,14 +85,6 @@ internal fn Scene.is_reserved_by(self, group: Text) -> Bool {
   @holder == group or @cancellations.any(own => own.group == group)
 }
 
-// Returns the only group that may be charged for a changeover in this minute. Nobody pays during a
-// fault, and an occupant pays for the minute itself. So does a holder, unless the last group to
-// leave was late.
-internal fn Scene.changeover_candidate(self, last_to_leave: Text?, was_late: Bool) -> Text? {
-  if @has_fault or @occupant is not none { return none }
-  if was_late { last_to_leave } else { @holder else last_to_leave }
-}
-
 // Returns the minute's only charge, if it has one.
 pub fn Scene.charge(self) -> Charge? {
   // What must never happen.

@@ -70,8 +70,9 @@ pub spec fn are_changeovers_apart(marks: [Mark]) -> Bool {
   }
 }
 
-// Returns stretches in order, from the first marked minute to the last.
-pub fn lay_out(marks: [Mark]) -> List<Stretch> {
+// Returns stretches in order, from the first marked minute to the last, and on to the ends of
+// `covering` if those are further out.
+pub fn lay_out(marks: [Mark], covering: Span? = none) -> List<Stretch> {
   proved require are_changeovers_apart(marks)
   claim if succeeds {
     every i in 0..result.size {
@@ -87,6 +88,12 @@ pub fn lay_out(marks: [Mark]) -> List<Stretch> {
     }
   }
 
+  claim if succeeds and covering is some(period) {
+    every minute in period.from..period.to {
+      any stretch in result { stretch.span.has(minute) }
+    }
+  }
+
   claim if succeeds {
     every stretch in result { is_faithful(stretch, marks) }
   }
@@ -94,7 +101,7 @@ pub fn lay_out(marks: [Mark]) -> List<Stretch> {
   claim if fails Clash(clash) { is_real(clash, marks) }
 
   waiting = marks.sorted_by(mark => mark.span.from)
-  pieces = spans_between(edges_of(marks))
+  pieces = spans_between(edges_of(marks, covering))
   var stretches = List<Stretch>(), active = List<Mark>(), next = 0
   for at, span in pieces {
     invariant stretches.size == at and every i in 0..at { stretches[i].span == pieces[i] }
@@ -184,12 +191,14 @@ fn Stretch.part(self, period: Span) -> Stretch? {
   Stretch { span: try @span.part(period.from, period.to), scene: @scene }
 }
 
-// Returns each minute at which a mark begins or ends, in order.
-fn edges_of(marks: [Mark]) -> List<Minute> {
+// Returns each minute at which a mark or `covering` begins or ends, in order.
+fn edges_of(marks: [Mark], covering: Span?) -> List<Minute> {
   claim every mark in marks { result.has(mark.span.from) and result.has(mark.span.to) }
+  claim if covering is some(period) { result.has(period.from) and result.has(period.to) }
   claim result.is_sorted()
 
-  (marks.map(mark => mark.span.from) + marks.map(mark => mark.span.to)).sorted()
+  ends: List<Minute> = if covering is some(period) { [period.from, period.to] } else { [] }
+  (marks.map(mark => mark.span.from) + marks.map(mark => mark.span.to) + ends).sorted()
 }
 
 fn spans_between(edges: [Minute]) -> List<Span> {

@@ -16,6 +16,14 @@ test "marks in any order are cut where they begin and end" {
   ]
 }
 
+test "the timeline goes on with empty time, to cover a period" {
+  marks = [mark(10, 20, :fault)]
+  faulty = stretch(10, 20, Scene { has_fault: true })
+  expect lay_out(marks, covering: Span { from: 0, to: 30 })
+    == [stretch(0, 10, Scene {}), faulty, stretch(20, 30, Scene {})]
+  expect lay_out(marks, covering: Span { from: 10, to: 20 }) == [faulty]
+}
+
 test "one group may start as another ends, and its own marks may overlap" {
   expect lay_out([mark(0, 9, :held("a")), mark(5, 9, :held("a")), mark(9, 12, :held("b"))]) == [
     stretch(0, 5, Scene { holder: "a" }),

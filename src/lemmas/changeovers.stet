@@ -1,5 +1,5 @@
 // Why one pass over the timeline finds just the changeovers that are owed.
-part of records
+part of changeovers
 
 // Whether the marks are just the changeovers that are owed before `end`.
 spec fn are_changeovers(records: Records, marks: [Mark], end: Int) -> Bool {
@@ -37,29 +37,27 @@ proof fn all_time_is_unbroken(stretches: [Stretch]) {
   }
 }
 
-// Whether `left_at` has the end of each group's last minute in the tunnel before `now`, and `last`
-// is the group with the latest.
-spec fn knows_leavers(records: Records, left_at: Map<Text, Minute>, last: Text?, now: Int) -> Bool {
+// Whether the departures have the end of each group's last minute in the tunnel before `now`, and
+// know whose was the latest, and whether it was late.
+spec fn are_departures(records: Records, departures: Departures, now: Int) -> Bool {
   opaque
+  left_at = departures.left_at
   (every group: Text {
     if left_at.get(group) is some(at) { at <= now and promises.occupies(records, group, at - 1) }
   })
+    and (if departures.latest is some(visit) {
+      left_at.get(visit.group) is some(at)
+        and visit.ended_late == not promises.has_reserved(records, visit.group, at - 1)
+    })
     and every stay in records.occupancy {
       if stay.span.from < now {
         left_at.get(stay.group) is some(at)
           and at >= min(stay.span.to, now)
-          and last is some(group)
-          and left_at.get(group) is some(latest)
-          and (group == stay.group or latest > at)
+          and departures.latest is some(visit)
+          and left_at.get(visit.group) is some(latest)
+          and (visit.group == stay.group or latest > at)
       }
     }
-}
-
-// Whether the last group to leave hadn't reserved its last minute in the tunnel.
-spec fn left_late(records: Records, left_at: Map<Text, Minute>, last: Text?) -> Bool {
-  last is some(group)
-    and left_at.get(group) is some(at)
-    and not promises.has_reserved(records, group, at - 1)
 }
 
 proof fn stays_are_the_occupants(records: Records, marks: [Mark], stretch: Stretch) {
@@ -86,18 +84,17 @@ proof fn stays_are_the_occupants(records: Records, marks: [Mark], stretch: Stret
 proof fn candidate_owes_changeover(
   records: Records,
   marks: [Mark],
-  left_at: Map<Text, Minute>,
-  last: Text?,
+  departures: Departures,
   stretch: Stretch,
   group: Text,
   minute: Int,
 ) {
-  require knows_leavers(records, left_at, last, stretch.span.from), stretch.span.has(minute)
+  require are_departures(records, departures, stretch.span.from), stretch.span.has(minute)
   require every each: Int { agree_on_who_pays(records, marks, each) }
   require timeline.is_faithful(stretch, marks)
   claim promises.owes_changeover(records, group, minute)
-    == (stretch.scene.changeover_candidate(last, left_late(records, left_at, last)) == group
-      and left_at.get(group) is some(at)
+    == (departures.candidate(stretch.scene) == group
+      and departures.left_at.get(group) is some(at)
       and at <= minute < at + records.tariff.changeover_minutes)
 
   stays_are_the_occupants(records, marks, stretch)
