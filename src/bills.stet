@@ -38,19 +38,7 @@ pub data TooLarge { group: Text }
 
 // Returns a bill for each group that reserved or used the tunnel, sorted by group.
 pub fn of(records: Records) -> List<Bill> fails Clash | TooLarge {
-  claim if succeeds { is_by_group(result) }
-
-  // All that's owed has a line, nothing has two, and nothing else has one.
-  claim if succeeds {
-    every item: Item {
-      lines_for(result, item) == if minutes_owed(records, all_time, item) > 0 { 1 } else { 0 }
-    }
-  }
-
-  claim if succeeds {
-    every bill in result { is_backed(bill, records, all_time) }
-  }
-
+  claim if succeeds { are_bills_for(result, records, all_time) }
   claim if succeeds {
     every minute: Int { promises.is_undisputed(records, minute) }
   }
@@ -86,7 +74,8 @@ internal fn for_period(stretches: [Stretch], records: Records, period: Span) -> 
   add_up(pieces, records, period)
 }
 
-// Whether these are just the bills that are owed for the minutes in `period`.
+// Whether these are just the bills that are owed for the minutes in `period`. All that's owed has
+// a line, nothing has two, and nothing else has one.
 pub spec fn are_bills_for(bills: [Bill], records: Records, period: Span) -> Bool {
   opaque
   is_by_group(bills)
@@ -229,16 +218,7 @@ fn add_up(stretches: [Stretch], records: Records, period: Span) -> List<Bill> {
     minutes_charged(stretches, item) == minutes_owed(records, period, item)
   }
 
-  claim if succeeds {
-    every bill in result { is_backed(bill, records, period) }
-  }
-
-  claim if succeeds { is_by_group(result) }
-  claim if succeeds {
-    every item: Item {
-      lines_for(result, item) == if minutes_owed(records, period, item) > 0 { 1 } else { 0 }
-    }
-  }
+  claim if succeeds { are_bills_for(result, records, period) }
 
   // Adding up neither loses a minute nor bills one twice.
   claim if succeeds {

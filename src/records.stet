@@ -28,32 +28,12 @@ pub data Records {
 // Returns the booked and actual time as one timeline. Fails if two groups hold, or are in the
 // tunnel for, the same minute.
 pub fn Records.stretches(self) -> List<Stretch> fails Clash {
-  // No minute is in two stretches, so none is charged twice.
-  claim if succeeds {
-    every i in 0..result.size {
-      every j in i + 1..result.size { result[i].span.to <= result[j].span.from }
-    }
-  }
-
-  claim if succeeds {
-    every minute: Int {
-      if promises.is_claimed(self, minute) {
-        any stretch in result { stretch.span.has(minute) }
-      }
-    }
-  }
-
+  claim if succeeds { is_timeline_of(self, result) }
   claim if succeeds {
     every stretch in result {
       every minute in stretch.span.from..stretch.span.to {
         promises.is_fair(self, stretch.scene.charge(), minute)
       }
-    }
-  }
-
-  claim if succeeds {
-    every stretch in result {
-      every minute in stretch.span.from..stretch.span.to { is_exact(self, stretch.scene, minute) }
     }
   }
 
@@ -96,6 +76,7 @@ internal fn Records.unattended_runs(self, period: Span) -> List<Span> {
 }
 
 // Whether the stretches are in order, have every minute that's claimed, and charge what's owed.
+// Being in order, they share no minute, so none is charged twice.
 pub spec fn is_timeline_of(records: Records, stretches: [Stretch]) -> Bool {
   timeline.is_in_order(stretches)
     and (every minute: Int {

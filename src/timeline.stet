@@ -50,6 +50,12 @@ pub spec fn is_real(clash: Clash, marks: [Mark]) -> Bool {
   }
 }
 
+pub spec fn is_in_order(stretches: [Stretch]) -> Bool {
+  every i in 0..stretches.size {
+    every j in i + 1..stretches.size { stretches[i].span.to <= stretches[j].span.from }
+  }
+}
+
 // Whether the scene shows just what's marked, in every minute of the stretch.
 pub spec fn is_faithful(stretch: Stretch, marks: [Mark]) -> Bool {
   every minute in stretch.span.from..stretch.span.to {
@@ -74,12 +80,7 @@ pub spec fn are_changeovers_apart(marks: [Mark]) -> Bool {
 // `covering` if those are further out.
 pub fn lay_out(marks: [Mark], covering: Span? = none) -> List<Stretch> {
   proved require are_changeovers_apart(marks)
-  claim if succeeds {
-    every i in 0..result.size {
-      every j in i + 1..result.size { result[i].span.to <= result[j].span.from }
-    }
-  }
-
+  claim if succeeds { is_in_order(result) }
   claim if succeeds {
     every mark in marks {
       every minute in mark.span.from..mark.span.to {
@@ -153,12 +154,6 @@ pub fn lay_out(marks: [Mark], covering: Span? = none) -> List<Stretch> {
   stretches
 }
 
-pub spec fn is_in_order(stretches: [Stretch]) -> Bool {
-  every i in 0..stretches.size {
-    every j in i + 1..stretches.size { stretches[i].span.to <= stretches[j].span.from }
-  }
-}
-
 // Whether the pieces have just the stretches' minutes in `period`, in order and with their scenes.
 pub spec fn is_cut(pieces: [Stretch], stretches: [Stretch], period: Span) -> Bool {
   is_in_order(pieces)
@@ -203,10 +198,7 @@ fn edges_of(marks: [Mark], covering: Span?) -> List<Minute> {
 
 fn spans_between(edges: [Minute]) -> List<Span> {
   proved require edges.is_sorted()
-  claim every i in 0..result.size {
-    every j in i + 1..result.size { result[i].to <= result[j].from }
-  }
-
+  claim spans.is_in_order(result)
   claim every span in result {
     every edge in edges { edge <= span.from or span.to <= edge }
   }
@@ -217,20 +209,20 @@ fn spans_between(edges: [Minute]) -> List<Span> {
     }
   }
 
-  var spans = List<Span>()
-  if edges.is_empty() { return spans }
+  var pieces = List<Span>()
+  if edges.is_empty() { return pieces }
   for i in 1..edges.size {
-    invariant every span in spans { span.to <= edges[i - 1] }
+    invariant every span in pieces { span.to <= edges[i - 1] }
 
     // The spans so far leave no gap.
     invariant every minute in edges[0]..edges[i - 1] {
-      any span in spans { span.has(minute) }
+      any span in pieces { span.has(minute) }
     }
 
-    if edges[i - 1] < edges[i] { spans.push(Span { from: edges[i - 1], to: edges[i] }) }
+    if edges[i - 1] < edges[i] { pieces.push(Span { from: edges[i - 1], to: edges[i] }) }
   }
 
-  spans
+  pieces
 }
 
 fn scene_of(active: [Mark], at: Minute) -> Scene {

@@ -9,9 +9,7 @@ spec fn lists_owed(
   start: Int,
   end: Int,
 ) -> Bool {
-  (every i in 0..stretches.size {
-    every j in i + 1..stretches.size { stretches[i].span.to <= stretches[j].span.from }
-  })
+  timeline.is_in_order(stretches)
     and (every stretch in stretches { start <= stretch.span.from and stretch.span.to <= end })
     and (every stretch in stretches {
       every minute in stretch.span.from..stretch.span.to {
@@ -54,7 +52,7 @@ proof fn stretches_count_minutes(
 }
 
 proof fn timeline_has_minutes_owed(records: Records, stretches: [Stretch], item: Item) {
-  require records.stretches() returns found and identical(found, stretches)
+  require is_timeline_of(records, stretches)
   claim minutes_charged(stretches, item) == minutes_owed(records, all_time, item)
 
   stretches_count_minutes(records, stretches, item, first_minute, last_minute)
