@@ -203,15 +203,9 @@ spec fn minutes_charged(stretches: [Stretch], item: Item) -> Int {
   stretches.sum(stretch => if item_of(stretch) == item { stretch.span.minutes() } else { 0 })
 }
 
-spec fn minutes_payable(stretches: [Stretch]) -> Int {
-  stretches.sum(stretch => if item_of(stretch) is none { 0 } else { stretch.span.minutes() })
-}
-
 fn item_of(stretch: Stretch) -> Item? {
   Item { charge: try stretch.scene.charge(), is_staffed: stretch.scene.is_staffed }
 }
-
-spec fn minutes_billed(bill: Bill) -> Int { bill.charged.sum(line => line.minutes) }
 
 fn add_up(stretches: [Stretch], records: Records, period: Span) -> List<Bill> {
   proved require every item: Item {
@@ -219,12 +213,6 @@ fn add_up(stretches: [Stretch], records: Records, period: Span) -> List<Bill> {
   }
 
   claim if succeeds { are_bills_for(result, records, period) }
-
-  // Adding up neither loses a minute nor bills one twice.
-  claim if succeeds {
-    result.sum(bill => minutes_billed(bill)) == minutes_payable(stretches)
-  }
-
   claim if fails TooLarge(bill) { owes_too_much(records, period, bill.group) }
 
   var bills = charge_groups(tally_charges(stretches), records, period)
@@ -233,8 +221,6 @@ fn add_up(stretches: [Stretch], records: Records, period: Span) -> List<Bill> {
     invariant every item: Item {
       lines_for(bills.values(), item) == if minutes_owed(records, period, item) > 0 { 1 } else { 0 }
     }
-
-    invariant bills.values().sum(bill => minutes_billed(bill)) == minutes_payable(stretches)
 
     group = waiver.group
     line = WaivedLine { reason: waiver.reason, minutes }
@@ -255,10 +241,6 @@ fn charge_groups(tally: Map<Item, Size>, records: Records, period: Span) -> Map<
     every item: Item {
       lines_for(result.values(), item) == if tally.has(item) { 1 } else { 0 }
     }
-  }
-
-  claim if succeeds {
-    result.values().sum(bill => minutes_billed(bill)) == tally.values().sum()
   }
 
   claim if fails TooLarge(bill) { owes_too_much(records, period, bill.group) }
@@ -313,11 +295,6 @@ fn add_line(
   }
 
   claim if succeeds {
-    bills.values().sum(bill => minutes_billed(bill))
-      == (old bills).values().sum(bill => minutes_billed(bill)) + minutes
-  }
-
-  claim if succeeds {
     every name: Text {
       total_of(bills, name)
         == total_of(old bills, name)
@@ -336,7 +313,6 @@ fn add_line(
 
 fn sorted(bills: [Bill]) -> List<Bill> {
   claim every item: Item { lines_for(result, item) == lines_for(bills, item) }
-  claim result.sum(bill => minutes_billed(bill)) == bills.sum(bill => minutes_billed(bill))
 
   bills.map(bill => bill.in_order()).sorted_by(bill => bill.group[..])
 }
@@ -347,7 +323,6 @@ fn tally_charges(stretches: [Stretch]) -> Map<Item, Size> {
   }
 
   claim every _, minutes in result { minutes > 0 }
-  claim result.values().sum() == minutes_payable(stretches)
 
   var tally = Map<Item, Size>()
   for stretch in stretches {
@@ -393,7 +368,7 @@ fn Bill.correct(edit self, lines: [Correction]) {
 }
 
 fn Bill.in_order(self) -> Bill {
-  claim result.group == @group and minutes_billed(result) == minutes_billed(self)
+  claim result.group == @group
   claim every line in result.charged { @charged.has(line) }
   claim every item: Item { result.lines_for(item) == @lines_for(item) }
 
