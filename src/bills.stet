@@ -254,20 +254,16 @@ fn charge_groups(tally: Map<Item, Size>, records: Records, period: Span) -> Map<
     }
 
     invariant every name: Text {
-      total_of(bills, name) == cents_owed_by(records, period, name, items[..at])
+      total_for(bills.values(), name) == cents_owed_by(records, period, name, items[..at])
     }
 
     group = entry.key.charge.group
     proof one_more_item(records, period, items, at)
-    prove total_of(bills, group) >= 0
+    prove total_for(bills.values(), group) >= 0
     add_line(edit bills, entry.key, entry.value, records, period)
   }
 
   bills
-}
-
-spec fn total_of(bills: Map<Text, Bill>, group: Text) -> Int {
-  if bills.get(group) is some(bill) { bill.total.units } else { 0 }
 }
 
 fn add_line(
@@ -278,7 +274,8 @@ fn add_line(
   period: Span,
 ) {
   spec group = item.charge.group
-  proved require minutes == minutes_owed(records, period, item), total_of(bills, group) >= 0
+  proved require minutes == minutes_owed(records, period, item),
+    total_for(bills.values(), group) >= 0
   proved require every name, bill in bills {
     bill.group == name and is_backed(bill, records, period)
   }
@@ -296,15 +293,16 @@ fn add_line(
 
   claim if succeeds {
     every name: Text {
-      total_of(bills, name)
-        == total_of(old bills, name)
+      total_for(bills.values(), name)
+        == total_for((old bills).values(), name)
           + if name == group { cents_owed(records, period, item) } else { 0 }
     }
   }
 
   claim if fails TooLarge(bill) {
     bill.group == group
-      and total_of(old bills, group) + cents_owed(records, period, item) > Int.max_value()
+      and total_for((old bills).values(), group) + cents_owed(records, period, item)
+        > Int.max_value()
   }
 
   line = line_for(item, minutes, records, period)
