@@ -1,5 +1,6 @@
-// Harms that can't follow from `promises.owes`, which is the rule that the bills are proved to
-// keep. Nothing here runs.
+// The harms that must never happen, whatever the rule for a minute is. `Records.stretches` is
+// proved to keep `is_fair`, and the proofs here rule out the rest for `promises.owes`, which the
+// bills are proved to follow. Nothing here runs.
 part lemmas/bookings
 
 import ./calendar
@@ -11,6 +12,70 @@ import ./records { Records, Reservation }
 import ./rules { Cancellation, Charge, Item, outranks }
 import ./tariff
 import ./spans { Minute, all_time }
+
+// Whether a minute's charge, or its lack of one, wrongs neither a group nor the facility.
+pub spec fn is_fair(records: Records, charge: Charge?, minute: Int) -> Bool {
+  spares_lost_time(records, charge, minute)
+    and forgives_refilled_time(records, charge, minute)
+    and names_the_use(records, charge, minute)
+    and charges_taken_time(records, charge, minute)
+    and charges_canceled_time(records, charge, minute)
+}
+
+// Nobody pays during a fault, or while another group is in the tunnel.
+spec fn spares_lost_time(records: Records, charge: Charge?, minute: Int) -> Bool {
+  if charge is some(paid) {
+    not promises.is_faulty(records, minute) and every stay in records.occupancy {
+      if stay.span.has(minute) { stay.group == paid.group }
+    }
+  }
+}
+
+// A group pays a cancellation fee only for a minute that it gave up and nobody took.
+spec fn forgives_refilled_time(records: Records, charge: Charge?, minute: Int) -> Bool {
+  if charge is some(paid) and paid.use is :canceled(_) {
+    not is_taken(records, minute) and any reservation in records.reservations {
+      reservation.group == paid.group and is_given_up(reservation, minute)
+    }
+  }
+}
+
+// Any other charge says truly what its group was doing.
+spec fn names_the_use(records: Records, charge: Charge?, minute: Int) -> Bool {
+  if charge is some(paid) {
+    is_in = occupies(records, paid.group, minute)
+    is_holder = promises.holds(records, paid.group, minute)
+    is_running = promises.is_fan_on(records, minute)
+    match paid.use {
+      :setup => is_in and is_holder and not is_running
+      :running => is_in and is_holder and is_running
+      :overrun_setup => is_in and not is_holder and not is_running
+      :overrun_running => is_in and not is_holder and is_running
+      :idle => not is_in and is_holder
+      :changeover => not is_in and any stay in records.occupancy {
+        stay.group == paid.group and promises.is_just_after(records, stay, minute)
+      }
+      :canceled(_) => true
+    }
+  }
+}
+
+// Outside faults, a minute that's occupied or held is paid for.
+spec fn charges_taken_time(records: Records, charge: Charge?, minute: Int) -> Bool {
+  if is_taken(records, minute) and not promises.is_faulty(records, minute) { charge is not none }
+}
+
+// Outside faults, a canceled minute that nobody took is paid for, with no less than its own fee.
+spec fn charges_canceled_time(records: Records, charge: Charge?, minute: Int) -> Bool {
+  every reservation in records.reservations {
+    if is_given_up(reservation, minute) and reservation.canceled_at is some(at) {
+      share = if charge is some(paid) { promises.percent_owed(paid) } else { 0 }
+      is_taken(records, minute)
+        or promises.is_faulty(records, minute)
+        or share >= fee_for(records, at, minute)
+    }
+  }
+}
 
 pub proof fn no_minute_is_owed_twice(records: Records, a: Charge, b: Charge, minute: Int) {
   require promises.is_undisputed(records, minute),

@@ -1,5 +1,5 @@
-// What the groups and the facility are promised about each minute, in terms of the manager's own
-// records. `Records.stretches` and `bills.of` are proved to keep these. Nothing here runs.
+// What a group owes for each minute, in terms of the manager's own records. `Records.stretches` and
+// `bills.of` are proved to charge just this, and fairness.stet has the harms. Nothing here runs.
 import ./records { Occupancy, Records, Reservation }
 import ./rules { Cancellation, Charge, Item, outranks }
 import ./spans { Span, all_time }
@@ -162,8 +162,7 @@ pub spec fn is_claimed(records: Records, minute: Int) -> Bool {
     or is_changeover(records, minute)
 }
 
-// Whether a group owes this charge for a minute. This is the whole rule, and the functions below it
-// say what must never happen, whatever the rule is.
+// Whether a group owes this charge for a minute. This is the whole rule.
 pub spec fn owes(records: Records, charge: Charge, minute: Int) -> Bool {
   is_in = occupies(records, charge.group, minute)
   is_holder = holds(records, charge.group, minute)
@@ -247,67 +246,4 @@ pub spec fn owes_too_much(records: Records, period: Span, group: Text) -> Bool {
       every j in 0..i { items[i] != items[j] }
     }
   }
-}
-
-// Nobody pays during a fault, or while another group is in the tunnel.
-pub spec fn spares_lost_time(records: Records, charge: Charge?, minute: Int) -> Bool {
-  if charge is some(paid) {
-    not is_faulty(records, minute) and every stay in records.occupancy {
-      if stay.span.has(minute) { stay.group == paid.group }
-    }
-  }
-}
-
-// A group pays a cancellation fee only for a minute that it gave up and nobody took.
-pub spec fn forgives_refilled_time(records: Records, charge: Charge?, minute: Int) -> Bool {
-  if charge is some(paid) and paid.use is :canceled(_) {
-    not is_taken(records, minute) and any reservation in records.reservations {
-      reservation.group == paid.group and is_given_up(reservation, minute)
-    }
-  }
-}
-
-// Any other charge says truly what its group was doing.
-pub spec fn names_the_use(records: Records, charge: Charge?, minute: Int) -> Bool {
-  if charge is some(paid) {
-    is_in = occupies(records, paid.group, minute)
-    is_holder = holds(records, paid.group, minute)
-    is_running = is_fan_on(records, minute)
-    match paid.use {
-      :setup => is_in and is_holder and not is_running
-      :running => is_in and is_holder and is_running
-      :overrun_setup => is_in and not is_holder and not is_running
-      :overrun_running => is_in and not is_holder and is_running
-      :idle => not is_in and is_holder
-      :changeover => not is_in and any stay in records.occupancy {
-        stay.group == paid.group and is_just_after(records, stay, minute)
-      }
-      :canceled(_) => true
-    }
-  }
-}
-
-// Outside faults, a minute that's occupied or held is paid for.
-pub spec fn charges_taken_time(records: Records, charge: Charge?, minute: Int) -> Bool {
-  if is_taken(records, minute) and not is_faulty(records, minute) { charge is not none }
-}
-
-// Outside faults, a canceled minute that nobody took is paid for, with no less than its own fee.
-pub spec fn charges_canceled_time(records: Records, charge: Charge?, minute: Int) -> Bool {
-  every reservation in records.reservations {
-    if is_given_up(reservation, minute) and reservation.canceled_at is some(at) {
-      share = if charge is some(paid) { percent_owed(paid) } else { 0 }
-      is_taken(records, minute)
-        or is_faulty(records, minute)
-        or share >= fee_for(records, at, minute)
-    }
-  }
-}
-
-pub spec fn is_fair(records: Records, charge: Charge?, minute: Int) -> Bool {
-  spares_lost_time(records, charge, minute)
-    and forgives_refilled_time(records, charge, minute)
-    and names_the_use(records, charge, minute)
-    and charges_taken_time(records, charge, minute)
-    and charges_canceled_time(records, charge, minute)
 }

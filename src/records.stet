@@ -4,6 +4,7 @@ part lemmas/scenes
 import ./calendar { Calendar, Month }
 import ./cancellations
 import ./changeovers
+import ./fairness
 import ./promises
 import ./rules { Cancellation, Charge, Scene }
 import ./spans { Minute, Span, all_time }
@@ -32,7 +33,7 @@ pub fn Records.stretches(self) -> List<Stretch> fails Clash {
   claim if succeeds {
     every stretch in result {
       every minute in stretch.span.from..stretch.span.to {
-        promises.is_fair(self, stretch.scene.charge(), minute)
+        fairness.is_fair(self, stretch.scene.charge(), minute)
       }
     }
   }
@@ -48,7 +49,7 @@ pub fn Records.stretches(self) -> List<Stretch> fails Clash {
   prove every stretch in stretches {
     every minute in stretch.span.from..stretch.span.to {
       is_exact(self, stretch.scene, minute)
-        and promises.is_fair(self, stretch.scene.charge(), minute)
+        and fairness.is_fair(self, stretch.scene.charge(), minute)
     }
   } by {
     charge_is_owed_and_fair(self, marks, stretch.scene, minute)

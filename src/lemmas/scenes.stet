@@ -5,7 +5,7 @@ proof fn charge_is_owed_and_fair(records: Records, marks: [Mark], scene: Scene, 
   require agree(records, marks, minute)
   require every fact: Fact { shows(scene, fact) == is_marked(marks, fact, minute) }
   claim is_exact(records, scene, minute)
-  claim promises.is_fair(records, scene.charge(), minute)
+  claim fairness.is_fair(records, scene.charge(), minute)
 
   scene_has_the_groups(records, marks, scene, minute)
   prove if scene.changeover is some(group) {
