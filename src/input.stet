@@ -2,10 +2,10 @@
 import json { Json }
 import time
 import tzdata
-import unicode
 import zone { Zone }
 import ./calendar { Calendar, Weekday }
 import ./local_times
+import ./names { Name, as_seen, spelling_key }
 import ./records { Occupancy, Records, Reservation }
 import ./spans { Minute, Span }
 import ./tariff { Tariff }
@@ -15,8 +15,6 @@ pub data Invalid { path: Text, reason: Text }
 
 // A longer record most likely has a mistyped year.
 const max_days = 360
-
-type Name = Text where not as_seen(it).is_empty(), "can't be blank"
 
 // This is checked as it's written, since a TimeOfDay drops whatever is below a millisecond.
 type ClockTime = Text
@@ -138,38 +136,6 @@ fn Reader.group(edit self, path: Str, name: Text) -> Text {
   }
 
   fail Invalid { path: "{path}.group", reason: "is spelled {json.quote(first)} elsewhere{hint}" }
-}
-
-const dot_above: Char = '\u{307}'
-
-// Returns the same key for all spellings of a name. Turkish pairs i with İ and ı with I, so all
-// four count as one letter.
-fn spelling_key(name: Str) -> Text {
-  folded = unicode.name_key(as_seen(name))
-  if folded.is_ascii() { return folded }
-
-  // Decomposed, İ is an i and a dot, with any marks that go below the letter between them.
-  var key = "", is_after_i = false
-  for c in unicode.nfd(folded).replace("ı", "i").chars {
-    if is_after_i and c == dot_above { continue }
-    key.push_char(c)
-    is_after_i = c == 'i' or (is_after_i and sorts_before_dot(c))
-  }
-
-  key
-}
-
-fn sorts_before_dot(c: Char) -> Bool { unicode.nfd("{dot_above}{c}") == "{c}{dot_above}" }
-
-// Returns a name without its invisible characters, and with one plain space between its words.
-fn as_seen(name: Str) -> Text {
-  var visible = ""
-  for c in name.chars {
-    is_invisible = unicode.is_default_ignorable(c) or unicode.category(c) is :format | :control
-    if not is_invisible or c.is_space() { visible.push_char(c) }
-  }
-
-  unicode.words(visible).join(" ")
 }
 
 fn Reader.span(self, path: Str, from: Str, to: Str) -> Span {

@@ -1,3 +1,4 @@
+import unicode
 import ./helpers { example, hours, utc }
 import ./worlds { Event, World, draw_world, hour }
 
