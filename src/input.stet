@@ -4,7 +4,7 @@ import time
 import tzdata
 import zone { Zone }
 import ./calendar { Calendar, Weekday }
-import ./local_times
+import ./local_times { ClockTime, time_of_day }
 import ./names { Name, as_seen, spelling_key }
 import ./records { Occupancy, Records, Reservation }
 import ./spans { Minute, Span }
@@ -15,11 +15,6 @@ pub data Invalid { path: Text, reason: Text }
 
 // A longer record most likely has a mistyped year.
 const max_days = 360
-
-// This is checked as it's written, since a TimeOfDay drops whatever is below a millisecond.
-type ClockTime = Text
-  where time.TimeOfDay.parse(it) is not none, "must be a time of day, such as 09:30",
-    has_zero_seconds(it), "must be a whole minute"
 
 data File is Json {
   time_zone: Text,
@@ -93,15 +88,6 @@ pub fn read(source: [u8]) -> Records {
   }
 
   found
-}
-
-fn has_zero_seconds(clock: Str) -> Bool {
-  seconds = clock.split(':').get(2) else return true
-  seconds.bytes.all(c => c is '0' | '.')
-}
-
-fn time_of_day(written: ClockTime) -> time.TimeOfDay {
-  time.TimeOfDay.parse(written) else panic("every ClockTime is a time of day")
 }
 
 fn Reader.reservation(edit self, path: Str, written: WrittenReservation) -> Reservation {

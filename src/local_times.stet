@@ -1,5 +1,7 @@
-// Reads and writes minutes as the facility's clocks show them.
-import zone { Zone }
+// Reads and writes times as the facility's clocks show them.
+import time
+import zone { LocalResult, ParsedTime, Zone }
+import ./calendar { Month }
 import ./spans { Minute }
 
 pub table Problem | message: Str {
@@ -11,69 +13,85 @@ pub table Problem | message: Str {
   ambiguous       | "happens twice, because the clocks go back, so add its offset, such as +01:00"
 }
 
-// Reads an ISO 8601 time. It's local unless it has an offset.
-pub fn read(text: Str, clocks: Zone) -> Minute {
-  // A date alone could mean either end of that day, and the bills would differ.
-  if not text.has(':') { fail Problem.malformed }
-  parsed = zone.parse_iso8601(text) else fail why_unparsed(text)
+// The message of a `where` has to be a literal, so these two can't take theirs from Problem.
+internal type AllowedMonth = Month
+  where is_allowed_year(it.year), "must be in the years 1900 to 2199"
 
-  // The year is read from the text, since 24:00 or a week date may be parsed into another one.
-  if not is_allowed_year(text.first_bytes(4)) { fail Problem.out_of_range }
-  if has_leap_second(text) { fail Problem.partial_minute }
-  moment = match parsed.moment_in(clocks) {
-    :unique(only) => only
-    :ambiguous(_, _) => fail Problem.ambiguous
-    :skipped(_, _) => fail Problem.skipped
-  }
-
-  if moment.ms() % 60_000 != 0 or parsed.extra_nanos != 0 { fail Problem.partial_minute }
-
-  // Any other is most likely a range of hours, as in 15:00-18:00.
-  if parsed.offset is some(seconds) and not (-12 * 3600 <= seconds <= 14 * 3600) {
-    fail Problem.wrong_offset
-  }
-
-  Minute.of(moment.ms() / 60_000) else panic("every minute of those years is a Minute")
-}
+// This is checked as it's written, since a TimeOfDay drops whatever is below a millisecond.
+internal type ClockTime = Text
+  where time.TimeOfDay.parse(it) is not none, "must be a time of day, such as 09:30",
+    has_zero_seconds(it), "must be a whole minute"
 
 const date_ends = ascii_set("Tt ")
 const clock_chars = ascii_set("0123456789:")
 const year_chars = ascii_set("0123456789")
 const signs = ascii_set("+-")
 
-// The parser gives no reason when it refuses a time.
-fn why_unparsed(text: Str) -> Problem {
-  if has_wrong_year(text) { return :out_of_range }
-  if has_day_long_offset(text) { :wrong_offset } else { :malformed }
+fn is_allowed_year(year: Int?) -> Bool { year is some(1900..=2199) }
+
+// Reads an ISO 8601 time. It's local unless it has an offset.
+pub fn read(text: Str, clocks: Zone) -> Minute {
+  // A date alone could mean either end of that day, and the bills would differ.
+  if not text.has(':') { fail Problem.malformed }
+
+  // The parser hides some mistakes, and refuses others without a reason, so each check needs the
+  // text too.
+  parsed = zone.parse_iso8601(text)
+  if has_wrong_year(text, parsed) { fail Problem.out_of_range }
+  moments = parsed.map(found => found.moment_in(clocks))
+  if has_partial_minute(text, parsed, moments) { fail Problem.partial_minute }
+  if has_wrong_offset(text, parsed) { fail Problem.wrong_offset }
+  match moments else fail Problem.malformed {
+    :unique(only) =>
+      Minute.of(only.ms() / 60_000) else panic("every minute of those years is a Minute")
+    :ambiguous(_, _) => fail Problem.ambiguous
+    :skipped(_, _) => fail Problem.skipped
+  }
 }
 
-// Whether a time's year is outside the limits, and another would let it be parsed. The parser only
-// takes years of four digits.
-fn has_wrong_year(text: Str) -> Bool {
+// The year is read from the text, since 24:00 or a week date may be parsed into another one.
+fn has_wrong_year(text: Str, parsed: ParsedTime?) -> Bool {
+  if parsed is not none { return not is_allowed_year(text.first_bytes(4).to_int()) }
+
+  // The parser only takes years of four digits, so see whether another year would do. 2020 has
+  // every date, since it has a leap day and 53 weeks.
   start = text.skip(0, signs)
   end = text.skip(start, year_chars)
-
-  // 2020 has every date, since it has a leap day and 53 weeks.
   start < end
-    and not is_allowed_year(text[..end])
+    and not is_allowed_year(text[..end].to_int())
     and zone.parse_iso8601("2020{text[end..]}") is not none
 }
 
-fn is_allowed_year(year: Str) -> Bool { year.to_int() is some(1900..=2199) }
+fn has_partial_minute(text: Str, parsed: ParsedTime?, moments: LocalResult?) -> Bool {
+  nanos = parsed?.extra_nanos else return false
+  if moments is some(:unique(only)) and (only.ms() % 60_000 != 0 or nanos != 0) { return true }
 
-// Whether a time is followed by an offset of 24 hours or more, as in 18:00-24:00.
-fn has_day_long_offset(text: Str) -> Bool {
+  // The parser turns 60 seconds into the next whole minute.
+  start = (text.find_in(date_ends) else return false) + 1
+  digits = text[start..text.skip(start, clock_chars)].replace(":", "")
+  digits.size == 6 and digits.ends_with("60")
+}
+
+// An offset that no place has is most likely a range of hours, as in 15:00-18:00.
+fn has_wrong_offset(text: Str, parsed: ParsedTime?) -> Bool {
+  if parsed is some(found) {
+    return found.offset is some(seconds) and not (-12 * 3600 <= seconds <= 14 * 3600)
+  }
+
+  // The parser refuses one of 24 hours or more, as in 18:00-24:00.
   start = text.find_in(date_ends) else return false
   sign = start + (text[start..].find_in(signs) else return false)
   text[sign + 1..].first_bytes(2).to_int() is some(24..=99)
     and zone.parse_iso8601(text[..sign].trim_end()) is not none
 }
 
-// Whether an ISO 8601 time has 60 seconds, which the parser turns into the next whole minute.
-fn has_leap_second(text: Str) -> Bool {
-  start = (text.find_in(date_ends) else return false) + 1
-  digits = text[start..text.skip(start, clock_chars)].replace(":", "")
-  digits.size == 6 and digits.ends_with("60")
+internal fn time_of_day(written: ClockTime) -> time.TimeOfDay {
+  time.TimeOfDay.parse(written) else panic("every ClockTime is a time of day")
+}
+
+fn has_zero_seconds(clock: Str) -> Bool {
+  seconds = clock.split(':').get(2) else return true
+  seconds.bytes.all(c => c is '0' | '.')
 }
 
 // Adds the offset only to a time that happens twice.

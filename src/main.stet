@@ -7,19 +7,17 @@ import ./bills { Bill, TooLarge }
 import ./calendar { Month }
 import ./input
 import ./ledger { Ledger }
-import ./local_times
+import ./local_times { AllowedMonth }
 import ./records { Records }
 import ./report
 import ./spans { all_time }
 import ./timeline { Clash }
 
-type ChosenMonth = Month where 1900 <= it.year <= 2199, "must be in the years 1900 to 2199"
-
 // Bills research groups for wind tunnel time.
 data Options {
   file: cli.FileOrDash,  // the records as JSON, or - for standard input
   timeline: Bool,        // show who is charged for each stretch of time, in place of the bills
-  month: ChosenMonth?,   // cover just this month
+  month: AllowedMonth?,  // cover just this month
   // the records as last invoiced, for corrections, or - for standard input
   billed: cli.FileOrDash?,
   csv: Bool,  // print the month's bills as CSV

@@ -352,6 +352,11 @@ test "a month that isn't YYYY-MM in the years 1900 to 2199 exits with 2" with sc
   with_tool(() => expect_wrong("--month {month} -", "tunnel-bills: --month"))
 }
 
+test "a month outside the years is refused in the same words as a time" with scenarios {
+  reason = local_times.Problem.out_of_range.message
+  with_tool(() => expect_wrong("--month 2200-01 -", "--month: {reason}"))
+}
+
 const invoiced = `
   "reservations": [
     {"id": "R1", "group": "Airfoils", "from": "2027-02-22T08:00", "to": "2027-02-22T18:00"},
