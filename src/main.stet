@@ -10,8 +10,8 @@ import ./ledger { Ledger }
 import ./local_times { AllowedMonth }
 import ./records { Records }
 import ./report
-import ./spans { all_time }
-import ./timeline { Clash }
+import ./spans { Span, all_time }
+import ./timeline { Clash, Stretch }
 
 // Bills research groups for wind tunnel time.
 data Options {
@@ -33,8 +33,11 @@ Options is cli.Cli {
   file as "FILE", month as "--month YYYY-MM", billed as "--billed OLD"
 }
 
+// What's wanted of today's records. It doesn't hold them, so they're freed before OLD is read.
+type Content = bills(List<Bill>) | invoices(Month, Ledger) | timeline(List<Stretch>, Zone)
+
 // What to print, and what to warn of on standard error.
-type Output { text: Text, warning: Text? = none }
+type Output { text: Text, warning: Text? }
 
 // Why a file's records can't be billed.
 type Refusal { reason: Text }
@@ -68,32 +71,34 @@ fn print_help(lines: [LogLine]) {
 }
 
 fn render(options: Options) -> Output {
-  if options.timeline {
-    return Output { text: with_records(options.file, found => timeline_text(found, options.month)) }
+  // Today's file comes first, so that it's the one reported if both would be refused.
+  (content, warning) = with_records(options.file, found => {
+    (wanted, billed_time) = work_out(found, options)
+    runs = if billed_time is some(period) { found.unattended_runs(period) } else { [] }
+    (wanted, report.fan_warning(runs, found.calendar.zone))
+  })
+
+  text = match content {
+    :bills(all) => report.bills_text(all)
+    :invoices(month, today) => {
+      all = month_bills(options, today, month)
+      if options.csv { report.csv_text(month, all) } else { report.month_text(month, all) }
+    }
+    :timeline(stretches, clocks) => report.timeline_text(stretches, clocks)
   }
 
-  month = options.month else return with_records(options.file, whole_bills)
-
-  // Today's file comes first, so that it's the one reported if both would be refused.
-  (today, warning) =
-    with_records(options.file, found => (ledger.of(found), fan_warning(found, month)))
-  all = month_bills(options, today, month)
-  text = if options.csv { report.csv_text(month, all) } else { report.month_text(month, all) }
   Output { text, warning }
 }
 
-fn whole_bills(found: Records) -> Output {
-  Output { text: report.bills_text(bills.of(found)), warning: fan_warning(found, none) }
-}
-
-fn fan_warning(found: Records, chosen: Month?) -> Text? {
-  period = if chosen is some(month) { try found.calendar.span_of(month) } else { all_time }
-  report.fan_warning(found.unattended_runs(period), found.calendar.zone)
-}
-
-fn timeline_text(found: Records, chosen: Month?) -> Text {
-  stretches = if chosen is some(month) { found.stretches_in(month) } else { found.stretches() }
-  report.timeline_text(stretches, found.calendar.zone)
+// Returns what the options ask for, and the time that it bills. A timeline bills none.
+fn work_out(found: Records, options: Options) -> (Content, Span?) {
+  clocks = found.calendar.zone
+  match options.month {
+    none if options.timeline => (:timeline(found.stretches(), clocks), none)
+    none => (:bills(bills.of(found)), all_time)
+    some(month) if options.timeline => (:timeline(found.stretches_in(month), clocks), none)
+    some(month) => (:invoices(month, ledger.of(found)), found.calendar.span_of(month))
+  }
 }
 
 fn month_bills(options: Options, today: Ledger, month: Month) -> List<Bill> {

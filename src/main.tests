@@ -234,7 +234,9 @@ test "damaged records are refused or billed, and never crash" (position: u16, ne
   if new_byte is some(byte) { damaged[at] = byte } else { damaged.truncate(at) }
   found = input.read(damaged) catch _ { return }
   month: Month? = each(none, month_named("2027-03"))
-  _ = timeline_text(found, month) catch Clash(_) { return }
+  whole = found.stretches() catch Clash(_) { return }
+  shown = if month is some(chosen) { found.stretches_in(chosen) } else { whole }
+  _ = report.timeline_text(shown, found.calendar.zone)
   _ = match month {
     none => report.bills_text(bills.of(found))
     some(chosen) => report.month_text(chosen, ledger.of(found).bills(chosen))
