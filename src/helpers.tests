@@ -49,6 +49,14 @@ pub fn sample_tariff() -> Tariff {
   }
 }
 
+pub const example: [u8] = embed "../examples/march.json"
+
+// Adds a changeover to a file's tariff. Its length is written as given, so it may be a wrong one.
+pub fn with_changeover(file: [u8], minutes: Str) -> Text {
+  field = `"cancellation_fees"`
+  file.utf8_lossy().replace(field, "\"changeover_minutes\": {minutes}, {field}")
+}
+
 // Splits a row of a printed table.
 pub fn cells(row: Str) -> List<Text> {
   row.split_text("  ").filter(cell => not cell.is_blank()).map(cell => Text(cell.trim()))
@@ -60,4 +68,33 @@ pub fn minutes_in(cell: Str) -> Int {
   (whole.to_int() else panic("not hours")) * 60 + (part.to_int() else panic("not minutes"))
 }
 
-pub const example: [u8] = embed "../examples/march.json"
+// One stretch of a printed timeline. Each of its lines is a group and a label.
+pub data PrintedStretch {
+  from: Text,
+  to: Text,
+  minutes: Int,
+  staffing: Text,
+  lines: List<(Text, Text)> = [],
+  is_unattended: Bool = false,
+}
+
+pub fn read_timeline(text: Str) -> List<PrintedStretch> {
+  var stretches = List<PrintedStretch>()
+  for row in text.lines()[1..] {
+    var rest = cells(row)
+    if not row.starts_with(" ") {
+      [from, to, length, staffing, ..] = rest else panic("not the start of a stretch")
+      stretches.push(PrintedStretch { from, to, minutes: minutes_in(length), staffing })
+      rest.remove_range(0, 4)
+    }
+
+    edit stretch = stretches[stretches.size - 1]
+    match rest {
+      ["Fan on with nobody in the tunnel"] => stretch.is_unattended = true
+      [group, label] => stretch.lines.push((group, label))
+      else => panic("not a row of a timeline")
+    }
+  }
+
+  stretches
+}

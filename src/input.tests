@@ -1,5 +1,5 @@
 import unicode
-import ./helpers { example, hours, utc }
+import ./helpers { example, hours, utc, with_changeover }
 import ./worlds { Event, World, draw_world, hour }
 
 fn mistake_in(source: [u8]) -> Text {
@@ -39,7 +39,7 @@ test "drawn records are read as they were written" (seed: u64) {
 const lists: List<Text> = ["reservations", "occupancy", "fan_runs", "faults"]
 
 // Returns a drawn world's file, with `event` as its only record.
-fn file_with(world: World, list: Str, event: Event) -> Text {
+fn one_record_file(world: World, list: Str, event: Event) -> Text {
   var alone = World { ..world, bookings: [], stays: [], fans: [], faults: [] }
   match list {
     "reservations" => alone.bookings.push(Event { ..event, id: "R" })
@@ -58,7 +58,7 @@ test "every time of every record has to be in the years 1900 to 2199" (seed: u64
   list = each(lists)
   at = utc("2027-06-01T12:00")
   canceled_at: Int? = if list == "reservations" { at } else { none }
-  source = file_with(world, list, Event { group: "a", from: at, to: at + hour, canceled_at })
+  source = one_record_file(world, list, Event { group: "a", from: at, to: at + hour, canceled_at })
   for field in ["from", "to", "canceled_at"] {
     for year in [drawn, 27, 1899, 1900, 2199, 2200] {
       mistyped = source.replace("\"{field}\": \"2027", "\"{field}\": \"{year.zero_pad(4)}")
@@ -75,7 +75,7 @@ test "every record may last 8,640 hours as time passes, and no longer" (seed: u6
   list = each(lists)
   to = world.middle + 2 * hour
   for over in [-1 - Int(more), -1, 0, 1, 1 + Int(more)] {
-    source = file_with(world, list, Event { group: "a", from: to - 8640 * hour - over, to })
+    source = one_record_file(world, list, Event { group: "a", from: to - 8640 * hour - over, to })
     expect mistake_in(source)
       == if over > 0 { "{list}[0].to: must be at most 360 days after from" } else { "nothing" }
   }
@@ -230,18 +230,17 @@ test "a shift's time is read just when it's a whole minute, however many digits 
   }
 }
 
-fn with_changeover(value: Str) -> List<u8> {
-  example.replace(`"cancellation_fees"`, "\"changeover_minutes\": {value}, \"cancellation_fees\"")
-}
-
 test "a changeover lasts from 0 to 1440 minutes, and 0 if it's left out" {
   minutes = each(0, 1, 1440)
-  expect read(with_changeover("{minutes}")).tariff.changeover_minutes == minutes
+  expect read(with_changeover(example, "{minutes}")).tariff.changeover_minutes == minutes
   expect read(example).tariff.changeover_minutes == 0
 }
 
 test "any other changeover is refused, by its field's name" {
   value =
     each("-1", "1441", "0.5", "30.5", "1e30", "99999999999999999999", `"30"`, `""`, "true", "null")
-  expect read(with_changeover(value)) fails Invalid { path: "tariff.changeover_minutes", .. }
+  expect read(with_changeover(example, value)) fails Invalid {
+    path: "tariff.changeover_minutes",
+    ..,
+  }
 }

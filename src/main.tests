@@ -1,7 +1,7 @@
 // These tests run the real main on a simulated machine.
 import time
 import server/scenarios { CommandResult, run_command }
-import ./helpers { cells, example, minutes_in, month_named }
+import ./helpers { example, month_named, read_timeline, with_changeover }
 import ./spans
 import ./worlds { draw_world }
 
@@ -525,11 +525,6 @@ test "a wrong use of --csv exits with 2" with scenarios {
   })
 }
 
-fn with_changeover(minutes: Int, records: Str) -> Text {
-  field = `"cancellation_fees"`
-  file_with(records).replace(field, "\"changeover_minutes\": {minutes}, {field}")
-}
-
 test "a changeover is billed to the group that left, if the tariff has one" with scenarios {
   records = `
     "reservations": [
@@ -558,8 +553,9 @@ test "a changeover is billed to the group that left, if the tariff has one" with
 
     """
   with_tool(() => {
-    expect run_command("-", input: with_changeover(30, records)) == printed(half_an_hour)
-    expect run_command("-", input: with_changeover(0, records)) == printed(without)
+    expect run_command("-", input: with_changeover(file_with(records), "30"))
+      == printed(half_an_hour)
+    expect run_command("-", input: with_changeover(file_with(records), "0")) == printed(without)
     expect run_records(records) == printed(without)
   })
 }
@@ -586,7 +582,7 @@ test "changeover lines come after the overruns and before the fees" with scenari
 
     """
   with_tool(() => {
-    expect run_command("-", input: with_changeover(45, records)) == printed(expected)
+    expect run_command("-", input: with_changeover(file_with(records), "45")) == printed(expected)
   })
 }
 
@@ -607,7 +603,8 @@ test "the timeline shows a changeover" with scenarios {
 
     """
   with_tool(() => {
-    expect run_command("--timeline -", input: with_changeover(45, records)) == printed(expected)
+    expect run_command("--timeline -", input: with_changeover(file_with(records), "45"))
+      == printed(expected)
   })
 }
 
@@ -637,7 +634,7 @@ test "a visit has one changeover, and a no-show has none" with scenarios {
 
     """
   with_tool(() => {
-    expect run_command("-", input: with_changeover(20, records)) == printed(expected)
+    expect run_command("-", input: with_changeover(file_with(records), "20")) == printed(expected)
   })
 }
 
@@ -663,9 +660,9 @@ test "a changeover may last a day, at the setup rate even with the fan on" with 
 
     """
   with_tool(() => {
-    expect run_command("-", input: with_changeover(1440, records))
+    expect run_command("-", input: with_changeover(file_with(records), "1440"))
       == CommandResult { stdout: expected, stderr: warning("0:30", "2027-03-05 16:00") }
-    expect run_command("-", input: with_changeover(1441, records))
+    expect run_command("-", input: with_changeover(file_with(records), "1441"))
       == refused("tariff.changeover_minutes: must be 0 to 1440")
   })
 }
@@ -690,8 +687,8 @@ test "a changeover is in a month's CSV, and in its corrections" with scenarios {
     2027-04,Bridges,Correction for 2027-03,,,300.00
 
     """
-  today = with_changeover(30, "{reservations}, {stays}")
-  billed = with_changeover(30, reservations)
+  today = with_changeover(file_with("{reservations}, {stays}"), "30")
+  billed = with_changeover(file_with(reservations), "30")
   with_tool(() => {
     expect run_billed("--month 2027-04 --csv", today, billed) == printed(expected)
   })
@@ -733,8 +730,9 @@ test "a group that overruns pays for the next one's wait" with scenarios {
 
     """
   with_tool(() => {
-    expect run_command("-", input: with_changeover(60, records)) == printed(expected)
-    expect run_command("--timeline -", input: with_changeover(60, records)) == printed(shown)
+    expect run_command("-", input: with_changeover(file_with(records), "60")) == printed(expected)
+    expect run_command("--timeline -", input: with_changeover(file_with(records), "60"))
+      == printed(shown)
   })
 }
 
@@ -786,7 +784,7 @@ test "only a visit that ends outside its reservations displaces the holder" with
 
     """
   with_tool(() => {
-    expect run_command("-", input: with_changeover(60, records)) == printed(expected)
+    expect run_command("-", input: with_changeover(file_with(records), "60")) == printed(expected)
   })
 }
 
@@ -838,19 +836,10 @@ test "a month's warning counts just its minutes, and goes with the CSV" with sce
 
 // Returns what to warn of, by adding up the rows of a printed timeline.
 fn warning_by(timeline: Str) -> Text {
-  var from = "", minutes = 0, marked = List<(Text, Int)>()
-  for row in timeline.lines()[1..] {
-    if not row.starts_with(" ") {
-      from = cells(row)[0]
-      minutes = minutes_in(cells(row)[2])
-    }
-
-    if row.ends_with("Fan on with nobody in the tunnel") { marked.push((from, minutes)) }
-  }
-
-  (first, _) = marked.first() else return ""
-  total = marked.sum(each => each.1)
-  warning("{total / 60}:{(total % 60).zero_pad(2)}", first)
+  marked = read_timeline(timeline).filter(stretch => stretch.is_unattended)
+  first = marked.first() else return ""
+  total = marked.sum(stretch => stretch.minutes)
+  warning("{total / 60}:{(total % 60).zero_pad(2)}", first.from)
 }
 
 test "the warning has just what the timeline marks, and changes no bill or exit code" (seed: u64)
@@ -906,11 +895,9 @@ test "OLD is never warned of, and a refusal of either file has no warning" with 
 
 // Runs the example with a changeover, with Bridges renamed, and another name on its last stay.
 fn run_renamed(name: Str, last: Str) -> CommandResult {
-  (field, stay) = (`"cancellation_fees"`, `", "from": "2027-03-04T08:00", "to": "2027-03-04T15:00"`)
-  file = example
-    .replace(field, "\"changeover_minutes\": 30, {field}")
-    .replace("Bridges", name)
-    .replace("{name}{stay}", "{last}{stay}")
+  stay = `", "from": "2027-03-04T08:00", "to": "2027-03-04T15:00"`
+  file =
+    with_changeover(example, "30").replace("Bridges", name).replace("{name}{stay}", "{last}{stay}")
   run_command("-", input: file)
 }
 

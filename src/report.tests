@@ -2,7 +2,7 @@
 import csv
 import random
 import time
-import ./helpers { cells, march, minutes_in }
+import ./helpers { cells, march, minutes_in, read_timeline }
 import ./ledger
 import ./spans
 import ./worlds { draw_revision, draw_world }
@@ -34,29 +34,16 @@ fn read_bills(text: Str) -> List<Printed> {
 
 // Returns the minutes that the timeline shows for each group and label.
 fn add_up_timeline(text: Str, clocks: Zone) -> Map<(Text, Text), Int> {
-  var sums = Map<(Text, Text), Int>(), minutes = 0, staffing = "", end = Int.min_value()
-  var is_charged = false
-  for row in text.lines()[1..] {
-    var rest = cells(row)
-    if not row.starts_with(" ") {
-      start = local_times.read(rest[0], clocks)
-      expect start >= end
-      end = local_times.read(rest[1], clocks)
-      minutes = minutes_in(rest[2])
-      expect minutes == end - start
-      staffing = rest[3]
-      is_charged = false
-      rest.remove_range(0, 4)
-    }
-
-    if rest == ["Fan on with nobody in the tunnel"] { continue }
-    [group, what] = rest else panic("not a row of a timeline")
-    if what.ends_with("(free)") {
-      sums.get_or_insert((group, what), 0) += minutes
-    } else {
-      expect not is_charged
-      is_charged = true
-      sums.get_or_insert((group, "{what}, {staffing}"), 0) += minutes
+  var sums = Map<(Text, Text), Int>(), end = Int.min_value()
+  for stretch in read_timeline(text) {
+    start = local_times.read(stretch.from, clocks)
+    expect start >= end
+    end = local_times.read(stretch.to, clocks)
+    expect stretch.minutes == end - start
+    expect stretch.lines.count(((_, what)) => not what.ends_with("(free)")) <= 1
+    for (group, what) in stretch.lines {
+      label = if what.ends_with("(free)") { what } else { "{what}, {stretch.staffing}" }
+      sums.get_or_insert((group, label), 0) += stretch.minutes
     }
   }
 
