@@ -1,4 +1,5 @@
-// These tests run the real main on a simulated machine.
+// These tests run the real main on a simulated machine. Those in command/ use the helpers here, and
+// have a file for each subject.
 import time
 import server/scenarios { CommandResult, run_command }
 import ./helpers { example, month_named, read_timeline, with_changeover }
@@ -7,17 +8,46 @@ import ./worlds { draw_world }
 
 const example_bills: [u8] = embed "../examples/march.bills.txt"
 const example_timeline: [u8] = embed "../examples/march.timeline.txt"
+const example_fees = `{"notice_under": 2, "percent": 100}, {"notice_under": 10, "percent": 50}`
 
-fn with_tool(scene: fn()) { scenarios.run(main, autostart: false, files: [], scene) }
+pub fn with_tool(scene: fn()) { scenarios.run(main, autostart: false, files: [], scene) }
 
-fn printed(output: [u8]) -> CommandResult { CommandResult { stdout: output.utf8_lossy() } }
+// The example's settings, with other records.
+pub fn file_with(records: Str, fees: Str = example_fees) -> Text {
+  (settings, _) = example.utf8_lossy().cut_text(`"cancellation_fees"`)
+  "{settings}\"cancellation_fees\": [{fees}]}, {records}}"
+}
 
-fn refused(message: Str) -> CommandResult {
+pub fn run_records(records: Str, fees: Str = example_fees) -> CommandResult {
+  run_command("-", input: file_with(records, fees))
+}
+
+// Runs the example, with `before` changed to `after`.
+pub fn run_changed(before: Str, after: Str) -> CommandResult {
+  run_command("-", input: example.replace(before, after))
+}
+
+pub fn run_billed(options: Str, today: Str, billed: Str) -> CommandResult {
+  scenarios.write_file("records.json", today)
+  scenarios.write_file("old.json", billed)
+  run_command("{options} --billed old.json records.json")
+}
+
+pub fn printed(output: [u8]) -> CommandResult { CommandResult { stdout: output.utf8_lossy() } }
+
+pub fn refused(message: Str) -> CommandResult {
   CommandResult { exit_code: 1, stderr: "tunnel-bills: {message}\n" }
 }
 
-fn run_changed(before: Str, after: Str) -> CommandResult {
-  run_command("-", input: example.replace(before, after))
+pub fn warning(length: Str, first: Str) -> Text {
+  "tunnel-bills: warning: the fan ran for {length} with nobody in the tunnel, first at {first}\n"
+}
+
+// Expects a command line to be turned down, with exit code 2.
+pub fn expect_wrong(command: Str, message: Str) {
+  result = run_command(command, input: example)
+  expect result.exit_code == 2 and result.stdout == ""
+  expect result.stderr.contains(message)
 }
 
 test "the example is billed, from a file or from standard input" with scenarios {
@@ -39,73 +69,6 @@ test "the timeline shows a fan run that nobody was in the tunnel for" with scena
     shown = run_command("--timeline -", input: example.replace("04T14:00", "04T16:00")).stdout
     expect shown.count("Fan on with nobody in the tunnel") == 1
   })
-}
-
-test "records that can't be billed get a reason and no bills" with scenarios {
-  with_tool(() => {
-    expect run_changed(`"to": "2027-03-03T10:30"`, `"to": "2027-03-03T10:31"`)
-      == refused("Airfoils and Bridges are both in the tunnel at 2027-03-03 10:30")
-    expect run_changed("2027-02-25T15:00", "2027-03-04T09:00")
-      == refused("Cycling and Bridges both have the tunnel reserved at 2027-03-04 08:00")
-    expect run_changed("500", "90000000000000000")
-      == refused("the bill for Airfoils is too large to add up")
-    expect run_changed("02T17:00", "02T13:00") == refused("faults[0].to: must be after from")
-    expect run_command("-", input: "[]") == refused("the records must be an object")
-  })
-}
-
-test "a mistyped year gets a reason and no bills" with scenarios {
-  with_tool(() => {
-    expect run_changed("2027-03-01T20:00", "2028-03-01T20:00")
-      == refused("fan_runs[0].to: must be at most 360 days after from")
-    expect run_changed(
-      `"2027-03-04T08:00", "to": "2027-03-04T15:00"`,
-      `"9027-03-04T08:00", "to": "9027-03-04T15:00"`,
-    ) == refused("occupancy[2].from: must be in the years 1900 to 2199")
-    expect run_changed("2027-02-25", "0027-02-25")
-      == refused("reservations[2].canceled_at: must be in the years 1900 to 2199")
-  })
-}
-
-test "a time with 60 seconds gets a reason and no bills" with scenarios {
-  with_tool(() => {
-    expect run_changed("02T17:00", "02T17:00:60") == refused("faults[0].to: must be a whole minute")
-  })
-}
-
-const example_fees = `{"notice_under": 2, "percent": 100}, {"notice_under": 10, "percent": 50}`
-
-// The example's settings, with other records.
-fn file_with(records: Str, fees: Str = example_fees) -> Text {
-  (settings, _) = example.utf8_lossy().cut_text(`"cancellation_fees"`)
-  "{settings}\"cancellation_fees\": [{fees}]}, {records}}"
-}
-
-fn run_records(records: Str, fees: Str = example_fees) -> CommandResult {
-  run_command("-", input: file_with(records, fees))
-}
-
-test "a file at the limits is billed" with scenarios {
-  records = `
-    "occupancy": [
-      {"group": "Airfoils", "from": "1900-01-01T00:00", "to": "1900-01-01T01:00"},
-      {"group": "Airfoils", "from": "2199-12-31T22:59", "to": "2199-12-31T23:59"},
-      {"group": "Bridges", "from": "2027-12-27T08:00", "to": "2027-12-27T12:00"}
-    ],
-    "faults": [{"from": "2027-01-01T10:00", "to": "2027-12-27T10:00"}]
-    `
-  expected = """
-    Airfoils                    Hours    Rate  Amount
-      Overrun setup, unstaffed   2:00   20.00   40.00
-      Total                                     40.00
-
-    Bridges                     Hours    Rate  Amount
-      Overrun setup, staffed     2:00  200.00  400.00
-      Lost to a facility fault   2:00            free
-      Total                                    400.00
-
-    """
-  with_tool(() => { expect run_records(records) == printed(expected) })
 }
 
 test "a group that hands back the rest pays less for the later days" with scenarios {
@@ -332,22 +295,6 @@ test "a month's timeline starts at the first of two midnights" with scenarios {
   })
 }
 
-test "a mistake or a clash in another month still refuses the file" with scenarios {
-  command = each("--month 2027-02 -", "--month 2027-04 -", "--timeline --month 2027-02 -")
-  with_tool(() => {
-    expect run_command(command, input: example.replace("2027-02-25T15:00", "2027-03-04T09:00"))
-      == refused("Cycling and Bridges both have the tunnel reserved at 2027-03-04 08:00")
-    expect run_command(command, input: example.replace("02T17:00", "02T13:00"))
-      == refused("faults[0].to: must be after from")
-  })
-}
-
-fn expect_wrong(command: Str, message: Str) {
-  result = run_command(command, input: example)
-  expect result.exit_code == 2 and result.stdout == ""
-  expect result.stderr.contains(message)
-}
-
 test "a month that isn't YYYY-MM in the years 1900 to 2199 exits with 2" with scenarios {
   month =
     each("2027-3", "2027-00", "2027-13", "2027-03-01", "202703", "+027-03", "1899-12", "2200-01")
@@ -406,12 +353,6 @@ const revised = `
     {"from": "2027-04-01T10:00", "to": "2027-04-01T11:00"}
   ]
   `
-
-fn run_billed(options: Str, today: Str, billed: Str) -> CommandResult {
-  scenarios.write_file("records.json", today)
-  scenarios.write_file("old.json", billed)
-  run_command("{options} --billed old.json records.json")
-}
 
 test "changes to earlier months are corrected, and either file may be standard input"
     with scenarios {
@@ -788,10 +729,6 @@ test "only a visit that ends outside its reservations displaces the holder" with
   })
 }
 
-fn warning(length: Str, first: Str) -> Text {
-  "tunnel-bills: warning: the fan ran for {length} with nobody in the tunnel, first at {first}\n"
-}
-
 fn without_last_stay() -> Text {
   stay = `{"group": "Bridges", "from": "2027-03-04T08:00", "to": "2027-03-04T15:00"}`
   example.utf8_lossy().replace(",\n    {stay}", "")
@@ -890,50 +827,6 @@ test "OLD is never warned of, and a refusal of either file has no warning" with 
       == refused("old.json: the records must be an object")
     expect run_command("-", input: missing.replace("500", "90000000000000000"))
       == refused("the bill for Airfoils is too large to add up")
-  })
-}
-
-// Runs the example with a changeover, with Bridges renamed, and another name on its last stay.
-fn run_renamed(name: Str, last: Str) -> CommandResult {
-  stay = `", "from": "2027-03-04T08:00", "to": "2027-03-04T15:00"`
-  file =
-    with_changeover(example, "30").replace("Bridges", name).replace("{name}{stay}", "{last}{stay}")
-  run_command("-", input: file)
-}
-
-test "a control character doesn't make a second group" with scenarios {
-  reason = `is spelled "Bridges" elsewhere, with other spaces or unseen characters`
-  with_tool(() => {
-    expect run_renamed("Bridges", `Bridges\u007f`) == refused("occupancy[2].group: {reason}")
-  })
-}
-
-test "a Turkish name in capitals doesn't make a second group" with scenarios {
-  (name, capitals) = each(("Akış", "AKIŞ"), ("İzmir", "İZMİR"), ("Bridges", "BRIDGES"))
-  with_tool(() => {
-    expect run_renamed(name, capitals)
-      == refused("occupancy[2].group: is spelled \"{name}\" elsewhere")
-  })
-}
-
-test "a range of hours isn't read as a time with an offset" with scenarios {
-  with_tool(() => {
-    expect run_changed("03-04T15:00", "03-04T15:00-18:00")
-      == refused("occupancy[2].to: must have an offset from -12:00 to +14:00")
-  })
-}
-
-test "a shift can't close a ten-thousandth of a second past the minute" with scenarios {
-  with_tool(() => {
-    expect run_changed(`"18:00"`, `"18:00:00.0001"`)
-      == refused("staffing.closes: must be a whole minute")
-  })
-}
-
-test "a year with five digits is refused for its year" with scenarios {
-  with_tool(() => {
-    expect run_changed("2027-03-04T15:00", "20277-03-04T15:00")
-      == refused("occupancy[2].to: must be in the years 1900 to 2199")
   })
 }
 
