@@ -4,11 +4,18 @@ import ./records { Occupancy, Reservation }
 import ./rules { Cancellation }
 import ./spans { Span }
 import ./tariff { Rates, Tariff }
+import ./worlds { Event, World, day, draw_world }
 
 fn empty() -> Records { Records { calendar: office(), tariff: sample_tariff() } }
 
 fn charges(bill: Bill) -> List<(Use, Bool, Size, Money)> {
   bill.charged.map(line => (line.use, line.is_staffed, line.minutes, line.amount))
+}
+
+// In 6,000ths of a cent.
+fn cost_before_rounding(world: World, group: Str) -> Int {
+  bill = of(world.records()).first_where(each => each.group == group) else return 0
+  bill.charged.sum(line => line.rate.units * line.minutes * line.use.percent())
 }
 
 expect of(empty()).is_empty()
@@ -145,4 +152,70 @@ test "a line or a total that's too large is refused" {
     tariff: Tariff { ..sample_tariff(), staffed: rates, unstaffed: rates },
     occupancy: [Occupancy { group: "a", span: each(hours(1, 8, 10), hours(1, 7, 9)) }],
   }) fails TooLarge { group: "a" }
+}
+
+test "a reservation's charged lines go part by part, with staffed first in each" (seed: u64) {
+  for bill in of(draw_world(seed).records()) {
+    places = bill.charged.filter_map(line => {
+      :canceled(part) = line.use else return none
+      (part.reservation, -part.percent, not line.is_staffed)
+    })
+
+    expect places.is_sorted()
+  }
+}
+
+test "the order of the records doesn't matter" (seed: u64) {
+  records = draw_world(seed).records()
+  backward = Records {
+    ..records,
+    reservations: records.reservations.reversed(),
+    occupancy: records.occupancy.reversed(),
+    fan_runs: records.fan_runs.reversed(),
+    faults: records.faults.reversed(),
+  }
+
+  expect of(backward) == of(records)
+}
+
+test "listing every record twice changes no bill" (seed: u64) {
+  records = draw_world(seed).records()
+  twice = Records {
+    ..records,
+    reservations: records.reservations + records.reservations,
+    occupancy: records.occupancy + records.occupancy,
+    fan_runs: records.fan_runs + records.fan_runs,
+    faults: records.faults + records.faults,
+  }
+
+  expect of(twice) == of(records)
+}
+
+test "canceling earlier never adds to a bill, before rounding" (seed: u64, minutes: u16) {
+  world = draw_world(seed)
+  for i, booking in world.bookings {
+    var earlier = copy world
+    earlier.bookings[i].canceled_at = (booking.canceled_at else booking.to) - Int(minutes)
+    expect cost_before_rounding(earlier, booking.group)
+      <= cost_before_rounding(world, booking.group)
+  }
+}
+
+// The pieces' ids sort as the whole one's did, so that ties fall the same way.
+test "booking the same time in pieces changes no bill, before rounding" (seed: u64, size: u16) {
+  world = draw_world(seed)
+  length = each(day, 60 + Int(size) % day)
+  var pieces = World { ..world, bookings: [] }
+  for booking in world.bookings {
+    var from = booking.from
+    while from < booking.to {
+      to = min(from + length, booking.to)
+      pieces.bookings.push(Event { ..booking, id: "{booking.id}/{from}", from, to })
+      from = to
+    }
+  }
+
+  for booking in world.bookings {
+    expect cost_before_rounding(pieces, booking.group) == cost_before_rounding(world, booking.group)
+  }
 }

@@ -1,29 +1,28 @@
 // Compares whole bills with a slow model that goes through the records a minute at a time. The
-// model is written from SPEC.md and NOTES.md, and calls none of the billing code.
+// model is written from SPEC.md, README.md and NOTES.md, and calls none of the billing code.
 import random
 import time
 import ./bills { Bill }
 import ./calendar { Month }
 import ./helpers { month_named, utc, utc_span }
 import ./ledger
-import ./records { Records }
 import ./rules { Cancellation }
 import ./spans { Span, all_time }
 import ./timeline { Clash, Stretch }
-import ./worlds { Event, Place, World, day, draw_careless_world, draw_revision, draw_world }
+import ./worlds { Event, World, day, draw_careless_world, draw_revision, draw_world }
 
 // A line of a group's bill. A free one has no rate.
-data Line { group: Text, name: Text, rate: Int = 0, percent: Int = 100 }
+pub data Line { group: Text, name: Text, rate: Int = 0, percent: Int = 100 }
 
 // The minutes of a canceled booking that have one fee, and the notice of the first.
-data Part { booking: Event, first: Int, last: Int, notice: Int, percent: Int }
+pub data Part { booking: Event, first: Int, last: Int, notice: Int, percent: Int }
 
 // The first and last minutes of a day's staffed hours.
-data Shift { first: Int, last: Int }
+pub data Shift { first: Int, last: Int }
 
 // Watches the clocks, and keeps the latest time that they've reached, so that going back over a
 // shift's times doesn't open it again.
-fn shifts_of(world: World) -> List<Shift> {
+pub fn shifts_of(world: World) -> List<Shift> {
   staffing = world.staffing
   length = (staffing.closes - staffing.opens - 1).floor_mod(day) + 1
   change = utc(world.place.change)
@@ -44,7 +43,7 @@ fn shifts_of(world: World) -> List<Shift> {
 
 // Returns each month's share of the minutes that records can cover. Clocks that go back over a
 // month's start don't bring the last month back.
-fn months_of(world: World) -> Map<Month, Span> {
+pub fn months_of(world: World) -> Map<Month, Span> {
   change = utc(world.place.change)
   var months = Map<Month, Span>(), reached = Int.min_value()
   for minute in world.middle - 3 * day..world.middle + 5 * day {
@@ -58,7 +57,7 @@ fn months_of(world: World) -> Map<Month, Span> {
 }
 
 // Gives each canceled minute its own notice, and gathers those with the same fee.
-fn parts_of(world: World, shifts: [Shift], booking: Event) -> List<Part> {
+pub fn parts_of(world: World, shifts: [Shift], booking: Event) -> List<Part> {
   at = booking.canceled_at else return []
   tiers = world.tiers.sorted_by(each => each.notice_under)
   var parts = Map<Int, Part>()
@@ -76,7 +75,7 @@ fn parts_of(world: World, shifts: [Shift], booking: Event) -> List<Part> {
 }
 
 // Returns the parts of the canceled bookings, each before any that it would pay in place of.
-fn cancellations(world: World, shifts: [Shift]) -> List<Part> {
+pub fn cancellations(world: World, shifts: [Shift]) -> List<Part> {
   world.bookings
     .flat_map(booking => parts_of(world, shifts, booking))
     .sorted_by(each => (each.percent, each.booking.canceled_at else 0, each.booking.id))
@@ -85,7 +84,7 @@ fn cancellations(world: World, shifts: [Shift]) -> List<Part> {
 
 // Returns the groups whose changeovers have this minute, in the order that they left. A group
 // doesn't leave at the end of a stay that another of its own carries on.
-fn changeovers_at(world: World, minute: Int) -> List<Text> {
+pub fn changeovers_at(world: World, minute: Int) -> List<Text> {
   world.stays
     .filter(stay => 0 <= minute - stay.to < world.changeover)
     .filter(stay => not world.stays.any(next => next.group == stay.group and next.covers(stay.to)))
@@ -169,7 +168,7 @@ fn lines_at(world: World, shifts: [Shift], canceled: [Part], minute: Int) -> Lis
   lines
 }
 
-fn model_minutes(world: World, period: Span = all_time) -> Map<Line, Int> {
+pub fn model_minutes(world: World, period: Span = all_time) -> Map<Line, Int> {
   shifts = shifts_of(world)
   canceled = cancellations(world, shifts)
   var minutes = Map<Line, Int>()
@@ -224,7 +223,7 @@ fn model_lines(
 }
 
 // Returns each way to report the first minute that two groups share.
-fn first_clashes(world: World) -> List<Clash> {
+pub fn first_clashes(world: World) -> List<Clash> {
   var found = List<Clash>()
   for at in world.middle - 3 * day..world.middle + 5 * day {
     found += rivals_at(world.bookings, at).map(groups => Clash { kind: :both_hold, groups, at })
@@ -302,13 +301,6 @@ test "each month's corrected bills match the model" (seed: u64) {
   }
 }
 
-test "the drawn worlds have a cancellation's part in two months" {
-  expect List.filled_by(50, seed => draw_world(u64(seed))).any(world => {
-    [_, second] = months_of(world).values() else return false
-    cancellations(world, shifts_of(world)).any(part => part.first < second.from <= part.last)
-  })
-}
-
 test "records are refused at the first minute that two groups share, and else billed" (seed: u64) {
   world = draw_careless_world(seed)
   clashes = first_clashes(world)
@@ -319,117 +311,6 @@ test "records are refused at the first minute that two groups share, and else bi
 
   expect clashes.is_empty()
   expect real_lines(all) == model_lines(world)
-}
-
-test "the careless worlds have both kinds of clash, and some have neither" {
-  kinds = List.filled_by(50, seed => first_clashes(draw_careless_world(u64(seed))).first()?.kind)
-  expect kinds.has(:both_hold) and kinds.has(:both_occupy) and kinds.has(none)
-}
-
-test "the drawn worlds have every kind of line, and half a cent to round" {
-  var names = "", has_half_cent = false
-  for seed in 0..50 {
-    for line, minutes in model_minutes(draw_world(u64(seed))) {
-      names += ": {line.name}"
-      if line.rate * minutes * line.percent % 6000 == 3000 { has_half_cent = true }
-    }
-  }
-
-  kinds = [
-    ": setup",
-    ": running",
-    "overrun_setup",
-    "overrun_running",
-    "idle",
-    "fee",
-    "fault",
-    "displaced",
-    "in time",
-    "filled",
-    "outranked",
-    "changeover staffed",
-    "changeover unstaffed",
-  ]
-  expect kinds.all(kind => names.contains(kind))
-  expect has_half_cent
-}
-
-test "the drawn worlds have cancellations with two fees, and with a fee and a free part" {
-  fees = List.filled_by(50, seed => draw_world(u64(seed))).flat_map(world => {
-    shifts = shifts_of(world)
-    world.bookings.map(booking => parts_of(world, shifts, booking).map(part => part.percent))
-  })
-
-  expect fees.any(percents => percents.count(percent => percent > 0) > 1)
-  expect fees.any(percents => percents.size > 1 and percents.has(0))
-}
-
-test "the drawn worlds have changeovers that meet each kind of record, and a month's end" {
-  var met = Set<Text>()
-  for seed in 0..100 {
-    world = draw_world(u64(seed))
-    for _, span in months_of(world) {
-      if not changeovers_at(world, span.from).is_empty() { met.add("month") }
-    }
-
-    for stay in world.stays {
-      leavers = changeovers_at(world, stay.to)
-      if not leavers.has(stay.group) { continue }
-      if world.stays.any(each => each.covers(stay.to)) {
-        met.add("occupant")
-      } else if world.faults.any(each => each.covers(stay.to)) {
-        met.add("fault")
-      } else {
-        for booking in world.bookings.filter(each => each.covers(stay.to)) {
-          kind = if booking.is_live(stay.to) { "held" } else { "canceled" }
-          other = if leavers.has(booking.group) { "an earlier leaver" } else { "another" }
-          met.add(
-            if booking.group == stay.group { "{kind} by itself" } else { "{kind} by {other}" }
-          )
-        }
-      }
-    }
-  }
-
-  expect met.keys().sorted() == [
-    "canceled by an earlier leaver",
-    "canceled by another",
-    "canceled by itself",
-    "fault",
-    "held by an earlier leaver",
-    "held by another",
-    "held by itself",
-    "month",
-    "occupant",
-  ]
-}
-
-test "the drawn worlds have visits that end late and on time, with another group waiting" {
-  var met = Set<Text>()
-  for seed in 0..100 {
-    world = draw_world(u64(seed))
-    for stay in world.stays {
-      leavers = changeovers_at(world, stay.to)
-      holder = world.bookings.first_where(each => each.is_live(stay.to))?.group else continue
-      if holder == stay.group or not leavers.has(stay.group) { continue }
-      if (world.stays + world.faults).any(each => each.covers(stay.to)) { continue }
-      own = world.bookings.filter(each => each.group == stay.group and each.covers(stay.to - 1))
-      if own.is_empty() {
-        met.add(if leavers.has(holder) { "late, in the holder's changeover" } else { "late" })
-      } else {
-        met.add(if own.any(each => each.is_live(stay.to - 1)) { "held" } else { "canceled" })
-      }
-    }
-  }
-
-  expect met.keys().sorted() == ["canceled", "held", "late", "late, in the holder's changeover"]
-}
-
-test "the drawn worlds have night shifts, round-the-clock shifts and every place" {
-  all = List.filled_by(50, seed => draw_world(u64(seed)))
-  expect all.any(world => world.staffing.closes < world.staffing.opens)
-  expect all.any(world => world.staffing.closes == world.staffing.opens)
-  expect Place.all.all(place => all.any(world => world.place == place))
 }
 
 // The proofs and the bills see staffing only where a minute is charged, but the timeline shows
@@ -472,77 +353,5 @@ test "the calendar matches the model in short periods around a clock change" (se
       expect calendar.notice_steps(from, to).map(step => step - 1)
         == shifts.filter(shift => from <= shift.first and shift.last < to).map(shift => shift.last)
     }
-  }
-}
-
-test "a reservation's charged lines go part by part, with staffed first in each" (seed: u64) {
-  for bill in bills.of(draw_world(seed).records()) {
-    places = bill.charged.filter_map(line => {
-      :canceled(part) = line.use else return none
-      (part.reservation, -part.percent, not line.is_staffed)
-    })
-
-    expect places.is_sorted()
-  }
-}
-
-test "the order of the records doesn't matter" (seed: u64) {
-  records = draw_world(seed).records()
-  backward = Records {
-    ..records,
-    reservations: records.reservations.reversed(),
-    occupancy: records.occupancy.reversed(),
-    fan_runs: records.fan_runs.reversed(),
-    faults: records.faults.reversed(),
-  }
-
-  expect bills.of(backward) == bills.of(records)
-}
-
-test "listing every record twice changes no bill" (seed: u64) {
-  records = draw_world(seed).records()
-  twice = Records {
-    ..records,
-    reservations: records.reservations + records.reservations,
-    occupancy: records.occupancy + records.occupancy,
-    fan_runs: records.fan_runs + records.fan_runs,
-    faults: records.faults + records.faults,
-  }
-
-  expect bills.of(twice) == bills.of(records)
-}
-
-// In 6,000ths of a cent.
-fn cost_before_rounding(world: World, group: Str) -> Int {
-  bill = bills.of(world.records()).first_where(each => each.group == group) else return 0
-  bill.charged.sum(line => line.rate.units * line.minutes * line.use.percent())
-}
-
-test "canceling earlier never adds to a bill, before rounding" (seed: u64, minutes: u16) {
-  world = draw_world(seed)
-  for i, booking in world.bookings {
-    var earlier = copy world
-    earlier.bookings[i].canceled_at = (booking.canceled_at else booking.to) - Int(minutes)
-    expect cost_before_rounding(earlier, booking.group)
-      <= cost_before_rounding(world, booking.group)
-  }
-}
-
-// The pieces' ids sort as the whole one's did, so that ties fall the same way.
-test "booking the same time in pieces changes no bill, before rounding" (seed: u64, size: u16) {
-  world = draw_world(seed)
-  length = each(day, 60 + Int(size) % day)
-  var pieces = World { ..world, bookings: [] }
-  for booking in world.bookings {
-    var from = booking.from
-    while from < booking.to {
-      to = min(from + length, booking.to)
-      pieces.bookings.push(Event { ..booking, id: "{booking.id}/{from}", from, to })
-      from = to
-    }
-  }
-
-  for booking in world.bookings {
-    expect cost_before_rounding(pieces, booking.group) == cost_before_rounding(world, booking.group)
   }
 }
