@@ -1,14 +1,30 @@
-import unicode
 import ./helpers { example, hours, utc, with_changeover }
 import ./worlds { Event, World, draw_world, hour }
 
-fn mistake_in(source: [u8]) -> Text {
+const lists: List<Text> = ["reservations", "occupancy", "fan_runs", "faults"]
+
+type Year = Int where 0 <= it <= 9999
+
+pub fn mistake_in(source: [u8]) -> Text {
   _ = read(source) catch e { return "{e.path}: {e.reason}" }
   "nothing"
 }
 
 // Says what's wrong with the example once `before` is changed to `after`.
-fn mistake(before: Str, after: Str) -> Text { mistake_in(example.replace(before, after)) }
+pub fn mistake(before: Str, after: Str) -> Text { mistake_in(example.replace(before, after)) }
+
+// Returns a drawn world's file, with `event` as its only record.
+fn one_record_file(world: World, list: Str, event: Event) -> Text {
+  var alone = World { ..world, bookings: [], stays: [], fans: [], faults: [] }
+  match list {
+    "reservations" => alone.bookings.push(Event { ..event, id: "R" })
+    "occupancy" => alone.stays.push(event)
+    "fan_runs" => alone.fans.push(event)
+    else => alone.faults.push(event)
+  }
+
+  alone.json()
+}
 
 test "the example is read, in its own time zone" {
   found = read(example)
@@ -36,23 +52,6 @@ test "drawn records are read as they were written" (seed: u64) {
   expect found.faults == meant.faults
 }
 
-const lists: List<Text> = ["reservations", "occupancy", "fan_runs", "faults"]
-
-// Returns a drawn world's file, with `event` as its only record.
-fn one_record_file(world: World, list: Str, event: Event) -> Text {
-  var alone = World { ..world, bookings: [], stays: [], fans: [], faults: [] }
-  match list {
-    "reservations" => alone.bookings.push(Event { ..event, id: "R" })
-    "occupancy" => alone.stays.push(event)
-    "fan_runs" => alone.fans.push(event)
-    else => alone.faults.push(event)
-  }
-
-  alone.json()
-}
-
-type Year = Int where 0 <= it <= 9999
-
 test "every time of every record has to be in the years 1900 to 2199" (seed: u64, drawn: Year) {
   world = draw_world(seed)
   list = each(lists)
@@ -79,103 +78,6 @@ test "every record may last 8,640 hours as time passes, and no longer" (seed: u6
     expect mistake_in(source)
       == if over > 0 { "{list}[0].to: must be at most 360 days after from" } else { "nothing" }
   }
-}
-
-test "an accent that's encoded in two ways doesn't make two groups" {
-  source = example.replace("Cycling", "V\u{e9}lo").replace("Airfoils", "Ve\u{301}lo")
-  expect read(source) fails Invalid { path: "reservations[2].group", .. }
-}
-
-test "a no-break space doesn't make two groups, and a zero-width space isn't a name" {
-  expect with_groups("Aero Lab", "Aero\u{a0}Lab")
-    == `reservations[2].group: is spelled "Aero Lab" elsewhere, with other spaces or unseen characters`
-  expect mistake("Cycling", "\u{200b}") == "reservations[2].group: can't be blank"
-}
-
-// Says what's wrong with the example once two of its groups are renamed.
-fn with_groups(first: Str, second: Str) -> Text {
-  mistake_in(example.replace("Airfoils", first).replace("Cycling", second))
-}
-
-test "no character that's shown as a gap, or not at all, makes a name or a second group" {
-  var tried = 0
-  for code in 0..0x110000 {
-    c = Char.of(u32(code)) else continue
-    category = unicode.category(c)
-    if category is :space_separator or (category is :format and unicode.char_width(c) == 0) {
-      tried += 1
-      expect with_groups("Aero Lab", "{c}") == "reservations[2].group: can't be blank"
-      for name in ["{c}Aero Lab", "Aero {c}Lab", "Aero Lab {c}"] {
-        expect with_groups("Aero Lab", name).starts_with(`reservations[2].group: is spelled "Aero`)
-      }
-    }
-  }
-
-  expect tried > 100
-}
-
-test "every control character is a space or invisible, anywhere in a name or an id" {
-  code = each(0..=0x9f)
-  if 0x20 <= code < 0x7f { return }
-  c = "\\u{code.hex(4)}"
-  expect with_groups("Aero Lab", c) == "reservations[2].group: can't be blank"
-  expect mistake("R2", "{c} {c}") == "reservations[1].id: can't be blank"
-
-  is_space = code is 0x09..=0x0d | 0x85
-  (same, other) = if is_space { ("Aero Lab", "AeroLab") } else { ("AeroLab", "Aero Lab") }
-  expect with_groups(other, "Aero{c}Lab") == "nothing"
-  reason = "is spelled \"{same}\" elsewhere, with other spaces or unseen characters"
-  for name in ["{c}{same}", "Aero{c}Lab", "{same}{c}", "{same} {c}"] {
-    expect with_groups(same, name) == "reservations[2].group: {reason}"
-  }
-}
-
-fn expect_one_group(first: Str, second: Str) {
-  if first == second { return }
-  look_alike = first.replace("\u{200b}", "") == second.replace("\u{200b}", "")
-  hint = if look_alike { ", with other spaces or unseen characters" } else { "" }
-  expect with_groups(first, second)
-    == "reservations[2].group: is spelled \"{first}\" elsewhere{hint}"
-}
-
-test "no letter makes a second group by its case or its encoding" {
-  var tried = 0
-  for code in 0..0x110000 {
-    c = Char.of(u32(code)) else continue
-    if not (unicode.is_upper(c) or unicode.is_lower(c)) { continue }
-    tried += 1
-    for cased in [unicode.upper("{c}"), unicode.lower("{c}")] {
-      expect_one_group("{c}", unicode.nfc(cased))
-      expect_one_group("{c}", unicode.nfd(cased))
-    }
-  }
-
-  expect tried > 2000
-}
-
-// A mark below the letter is encoded before its dot.
-test "every kind of i is one letter, in any encoding and with any accent" {
-  letters = ["i", "ı", "I", "İ", "I\u{307}", "i\u{307}", "ı\u{307}", "I\u{200b}\u{307}"]
-  accents = ["", "\u{301}", "\u{302}", "\u{323}", "\u{328}", "\u{328}\u{301}"]
-  accent = each(accents)
-  first = "K{each(letters)}{accent}z"
-  for letter in letters {
-    second = "K{letter}{accent}z"
-    for form in [second, unicode.nfc(second), unicode.nfd(second)] { expect_one_group(first, form) }
-    for other in accents.filter(mark => mark != accent) {
-      expect with_groups(first, "K{letter}{other}z") == "nothing"
-    }
-  }
-}
-
-test "a dot that isn't an i's own still tells names apart" {
-  (plain, dotted) = each(("Liza", "Liża"), ("Lí", "Lí\u{307}"))
-  expect with_groups(plain, dotted) == "nothing"
-}
-
-test "names that can be told apart are two groups" {
-  other = each("AeroLab", "A\u{e9}ro Lab", "Aero-Lab", "Aero Lab 2", "Wind\u{a0}Lab", "a\u{200c}b")
-  expect with_groups("Aero Lab", other) == "nothing"
 }
 
 test "a mistake in the records is refused, with its place" {
