@@ -30,6 +30,15 @@ pub fn run_billed(options: Str, today: Str, billed: Str) -> CommandResult {
   run_command("{options} --billed old.json records.json")
 }
 
+// Runs records at a facility that's staffed only on Saturday nights.
+fn run_night_shift(records: Str) -> CommandResult {
+  file = file_with(records)
+    .replace(`"mon", "tue", "wed", "thu", "fri"`, `"sat"`)
+    .replace(`"08:00"`, `"22:00"`)
+    .replace(`"18:00"`, `"06:00"`)
+  run_command("-", input: file)
+}
+
 pub fn printed(output: [u8]) -> CommandResult { CommandResult { stdout: output.utf8_lossy() } }
 
 pub fn refused(message: Str) -> CommandResult {
@@ -58,6 +67,55 @@ test "the example is billed, from a file or from standard input" with scenarios 
 test "the timeline shows where the bills come from" with scenarios {
   with_tool(() => {
     expect run_command("--timeline -", input: example) == printed(example_timeline)
+  })
+}
+
+test "each line is rounded to the nearest cent, and half a cent up" with scenarios {
+  records = `
+    "reservations": [
+      {"id": "R1", "group": "Airfoils", "from": "2027-03-01T08:00", "to": "2027-03-01T09:00"}
+    ],
+    "occupancy": [
+      {"group": "Airfoils", "from": "2027-03-01T08:00", "to": "2027-03-01T08:08"}
+    ],
+    "fan_runs": [
+      {"from": "2027-03-01T08:01", "to": "2027-03-01T08:08"}
+    ]
+    `
+  expected = """
+    Airfoils            Hours    Rate  Amount
+      Setup, staffed     0:01    0.30    0.01
+      Running, staffed   0:07  499.99   58.33
+      Idle, staffed      0:52    0.29    0.25
+      Total                             58.59
+
+    """
+  file = file_with(records)
+    .replace(`200, "running": 500, "idle": 100`, `0.3, "running": 499.99, "idle": 0.29`)
+  with_tool(() => { expect run_command("-", input: file) == printed(expected) })
+}
+
+test "an hour that the clocks repeat is billed, and a time in it needs an offset" with scenarios {
+  records = `
+    "reservations": [
+      {"id": "R1", "group": "Airfoils", "from": "2027-10-30T20:00", "to": "2027-10-31T08:00"}
+    ],
+    "occupancy": [
+      {"group": "Airfoils", "from": "2027-10-30T20:00", "to": "2027-10-31T08:00"}
+    ]
+    `
+  expected = """
+    Airfoils            Hours    Rate   Amount
+      Setup, staffed     9:00  200.00  1800.00
+      Setup, unstaffed   4:00   20.00    80.00
+      Total                            1880.00
+
+    """
+  run = `"fan_runs": [{"from": "2027-10-31T01:00", "to": "2027-10-31T02:30"}]`
+  reason = "happens twice, because the clocks go back, so add its offset, such as +01:00"
+  with_tool(() => {
+    expect run_night_shift(records) == printed(expected)
+    expect run_night_shift("{records}, {run}") == refused("fan_runs[0].to: {reason}")
   })
 }
 

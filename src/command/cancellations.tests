@@ -106,3 +106,35 @@ test "of overlapping cancellations, the highest fee for each minute pays" with s
     """
   with_tool(() => { expect run_records(records) == printed(expected) })
 }
+
+test "a tie falls on the id that sorts last, and canceling at the end is too late" with scenarios {
+  records = `
+    "reservations": [
+      {"id": "R9", "group": "Airfoils", "from": "2027-03-08T08:00", "to": "2027-03-08T18:00",
+       "canceled_at": "2027-03-05T12:00"},
+      {"id": "R10", "group": "Bridges", "from": "2027-03-08T08:00", "to": "2027-03-08T18:00",
+       "canceled_at": "2027-03-05T12:00"},
+      {"id": "R11", "group": "Airfoils", "from": "2027-03-08T16:00", "to": "2027-03-08T18:00"},
+      {"id": "R12", "group": "Cycling", "from": "2027-03-09T08:00", "to": "2027-03-09T11:00",
+       "canceled_at": "2027-03-09T11:00"}
+    ]
+    `
+  expected = """
+    Airfoils                                                Hours    Rate   Amount
+      Idle, staffed                                          2:00  100.00   200.00
+      Canceled R9, 0 working days ahead, 100% fee, staffed   8:00  100.00   800.00
+      Canceled R9, filled again                              2:00             free
+      Total                                                                1000.00
+
+    Bridges                                                 Hours    Rate   Amount
+      Canceled R10, filled again                             2:00             free
+      Canceled R10, paid for by another cancellation         8:00             free
+      Total                                                                   0.00
+
+    Cycling                                                 Hours    Rate   Amount
+      Idle, staffed                                          3:00  100.00   300.00
+      Total                                                                 300.00
+
+    """
+  with_tool(() => { expect run_records(records) == printed(expected) })
+}

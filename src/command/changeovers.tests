@@ -86,6 +86,43 @@ test "the timeline shows a changeover" with scenarios {
   })
 }
 
+test "the timeline shows a late visit's changeover, cut by the fan and a fault" with scenarios {
+  records = `
+    "reservations": [
+      {"id": "R1", "group": "Airfoils", "from": "2027-03-01T08:00", "to": "2027-03-01T11:00"},
+      {"id": "R2", "group": "Bridges", "from": "2027-03-01T12:00", "to": "2027-03-01T14:00"}
+    ],
+    "occupancy": [
+      {"group": "Airfoils", "from": "2027-03-01T08:00", "to": "2027-03-01T12:00"}
+    ],
+    "fan_runs": [
+      {"from": "2027-03-01T11:00", "to": "2027-03-01T12:10"}
+    ],
+    "faults": [
+      {"from": "2027-03-01T12:30", "to": "2027-03-01T12:45"}
+    ]
+    `
+  expected = """
+    From              To                Hours  Staffing  Group     What
+    2027-03-01 08:00  2027-03-01 11:00   3:00  staffed   Airfoils  Setup
+    2027-03-01 11:00  2027-03-01 12:00   1:00  staffed   Airfoils  Overrun running
+    2027-03-01 12:00  2027-03-01 12:10   0:10  staffed   Airfoils  Changeover
+                                                         Bridges   Displaced by another group (free)
+                                                                   Fan on with nobody in the tunnel
+    2027-03-01 12:10  2027-03-01 12:30   0:20  staffed   Airfoils  Changeover
+                                                         Bridges   Displaced by another group (free)
+    2027-03-01 12:30  2027-03-01 12:45   0:15  staffed   Bridges   Lost to a facility fault (free)
+    2027-03-01 12:45  2027-03-01 13:00   0:15  staffed   Airfoils  Changeover
+                                                         Bridges   Displaced by another group (free)
+    2027-03-01 13:00  2027-03-01 14:00   1:00  staffed   Bridges   Idle
+
+    """
+  file = with_changeover(file_with(records), "60")
+  with_tool(() => {
+    expect run_command("--timeline -", input: file) == printed(expected)
+  })
+}
+
 test "a visit has one changeover, and a no-show has none" with scenarios {
   records = `
     "reservations": [

@@ -190,6 +190,28 @@ test "changes to earlier months are corrected, and either file may be standard i
   })
 }
 
+test "a new holiday shortens the notice that was given, and corrects its month" with scenarios {
+  records = `
+    "reservations": [
+      {"id": "R1", "group": "Airfoils", "from": "2027-03-01T08:00", "to": "2027-03-01T18:00",
+       "canceled_at": "2027-02-15T07:00"}
+    ]
+    `
+  expected = """
+    Bills for 2027-04
+
+    Airfoils                  Hours  Rate  Amount
+      Correction for 2027-03               500.00
+      Total                                500.00
+
+    """
+  billed = file_with(records)
+  today = billed.replace(`"holidays": [`, `"holidays": ["2027-02-26", `)
+  with_tool(() => {
+    expect run_billed("--month 2027-04", today, billed) == printed(expected)
+  })
+}
+
 test "the CSV has a row for each charged line and correction" with scenarios {
   expected = """
     month,group,item,minutes,rate,amount

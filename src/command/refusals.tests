@@ -24,6 +24,23 @@ test "records that can't be billed get a reason and no bills" with scenarios {
   })
 }
 
+test "the earliest clash is reported, whatever its kind" with scenarios {
+  records = `
+    "reservations": [
+      {"id": "R1", "group": "Airfoils", "from": "2027-03-02T08:00", "to": "2027-03-02T12:00"},
+      {"id": "R2", "group": "Bridges", "from": "2027-03-02T11:00", "to": "2027-03-02T14:00"}
+    ],
+    "occupancy": [
+      {"group": "Airfoils", "from": "2027-03-01T08:00", "to": "2027-03-01T12:01"},
+      {"group": "Cycling", "from": "2027-03-01T12:00", "to": "2027-03-01T14:00"}
+    ]
+    `
+  with_tool(() => {
+    expect run_records(records)
+      == refused("Airfoils and Cycling are both in the tunnel at 2027-03-01 12:00")
+  })
+}
+
 test "a mistake or a clash in another month still refuses the file" with scenarios {
   command = each("--month 2027-02 -", "--month 2027-04 -", "--timeline --month 2027-02 -")
   with_tool(() => {

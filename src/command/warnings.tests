@@ -2,7 +2,7 @@
 import time
 import server/scenarios { CommandResult, run_command }
 import ../bills
-import ../helpers { example, read_timeline }
+import ../helpers { example, read_timeline, with_changeover }
 import ../ledger
 import ../main { file_with, printed, refused, run_billed, warning, with_tool }
 import ../report
@@ -65,6 +65,33 @@ test "a month's warning counts just its minutes, and goes with the CSV" with sce
   with_tool(() => {
     expect run_command("--month 2027-03 --csv -", input: file)
       == CommandResult { stdout: expected, stderr: warning("5:30", "2027-03-04 09:00") }
+  })
+}
+
+test "a run in a changeover is warned of in the month that it reaches" with scenarios {
+  records = `
+    "reservations": [
+      {"id": "R1", "group": "Airfoils", "from": "2027-03-31T20:00", "to": "2027-03-31T23:30"}
+    ],
+    "occupancy": [
+      {"group": "Airfoils", "from": "2027-03-31T20:00", "to": "2027-03-31T23:30"}
+    ],
+    "fan_runs": [
+      {"from": "2027-03-31T23:00", "to": "2027-04-01T00:20"}
+    ]
+    `
+  expected = """
+    Bills for 2027-04
+
+    Airfoils                 Hours   Rate  Amount
+      Changeover, unstaffed   1:00  20.00   20.00
+      Total                                 20.00
+
+    """
+  file = with_changeover(file_with(records), "90")
+  with_tool(() => {
+    expect run_command("--month 2027-04 -", input: file)
+      == CommandResult { stdout: expected, stderr: warning("0:20", "2027-04-01 00:00") }
   })
 }
 
