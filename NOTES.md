@@ -24,12 +24,13 @@
 ## Other rules
 
 ### Time in the tunnel
-- An overrun costs nothing extra. It has its own lines, at the usual setup and running rates.
+- An overrun costs nothing extra. It has its own lines, at the usual setup and running rates. A
+  holder that loses time to one, or to a late visit's changeover, gets a free "Displaced" line.
 - A group's own reservations or stays may overlap, and so may faults and fan runs. Each minute
   counts once.
-- A changeover ends no later for the minutes that a fault, a stay, another holder or a later
-  changeover takes from it. Those minutes get no line for it, not even a free one, in the bills or
-  in the timeline.
+- A group's stays that touch or overlap are one visit, with one changeover, whether or not the fan
+  is on. It ends no later for the minutes that a fault, a stay, another holder or a later changeover
+  takes from it. Those minutes get no line for it, not even a free one, in the bills or the timeline.
 - Time is billed as it passes, so a day on which the clocks change has 23 or 25 hours. A shift opens
   and closes, and a month starts, when the clocks first reach that time, even if they then go back.
   A shift belongs to the day on which it opens, and a minute to the month in which it starts.
@@ -60,23 +61,30 @@
 - Each line is rounded once, and half a cent rounds up. Rules 7 and 9 are about a minute's price
   before that. Two idle minutes at 100.00 an hour cost 3.33, but if the second is canceled at a 100%
   fee, or is in the next month, they're two lines of 1.67.
-- A correction compares just a month's totals, so a change that leaves the total alone gives none.
+- A correction compares just a month's totals, by the group's exact name, so a change that leaves
+  the total alone gives none. Each file has its own settings. The earliest month comes first.
 - `--month` refuses 1899-12 and 2200-01, though an offset or a changeover can put some of a file's
   hours there. The library bills those months, and a change in 1899-12 is corrected like any other.
 - In the CSV, a field is quoted if it has a comma, a quote, a line feed or a carriage return. Names
   and ids are as the file has them, though the table replaces their control characters.
-- The fan warning comes after the bills, and only if they could be written. It counts a run during a
-  changeover too.
+
+### The command
+- `--billed` and `--csv` need `--month`, and can't go with `--timeline`. With `--month`, the
+  timeline is cut at the month's ends. Either file may be `-` for standard input, but not both.
+- The fan warning gives the length and the start of the time that `--timeline` marks so, faults and
+  changeovers included. It covers just the time that's billed, and never the `--billed` file. It
+  comes after the bills, and only if they were written.
 
 ### Refusals
 - Of several clashes between groups, the earliest is reported, with the groups and the time.
-- With `--month`, a bill that's too large to add up in any one month refuses the file. `--timeline`
-  adds up nothing, so it isn't refused for that.
-- Today's file is read and billed before the `--billed` file is opened. If that is on standard
-  input, its name in a refusal is `-`.
+- With `--month`, a mistake, a clash or a bill that's too large refuses the file, whatever month
+  it's in. `--timeline` adds up nothing, so nothing is too large for it.
+- Today's file is read and billed before the `--billed` file is opened. If that one is refused, its
+  name, or `-`, comes before the reason.
 - A time's year is the one that's written, so `2199-12-31T24:00` is inside the limits. A year
   outside them gets "must be in the years 1900 to 2199" whatever its length, as 27 and 20277 do.
-  Holidays may be in any year.
+  Holidays may be in any year. The 360 days are 8,640 hours as time passes, canceled or not. Records
+  that a caller builds may have any length, in the years 1 to 9998.
 - A file can't have a name or an id of only spaces and invisible characters. Nor can it have two
   group names that differ only in case, in invisible characters, in the kind or number of spaces at
   their ends or between their words, or in how an accent is encoded. Control characters are
@@ -86,7 +94,7 @@
   - an unknown field, or a reservation id that's used twice
   - a date with no time, a year that doesn't have four digits, a part of a minute, a time with 60
     seconds, or a span that doesn't end after it starts
-  - a time with no offset that a clock change skips or repeats
+  - an offset below -12:00 or above +14:00, or a time with none that a clock change skips or repeats
   - a negative rate, a fee outside 0 to 100%, a tier with `notice_under` below 1, two fees for the
     same notice, or a higher fee for longer notice
-  - a `changeover_minutes` that's written with a point or an exponent
+  - a `changeover_minutes` that isn't a whole number from 0 to 1440, with no point or exponent
