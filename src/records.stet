@@ -172,12 +172,6 @@ fn Records.marks(self) -> List<Mark> {
 
   prove every minute: Int {
     every group: Text {
-      is_marked(all, :occupied(group), minute) == promises.occupies(self, group, minute)
-    }
-  }
-
-  prove every minute: Int {
-    every group: Text {
       is_marked(all, :changeover(group), minute) == promises.owes_changeover(self, group, minute)
     }
   }

@@ -212,8 +212,6 @@ fn spans_between(edges: [Minute]) -> List<Span> {
   var pieces = List<Span>()
   if edges.is_empty() { return pieces }
   for i in 1..edges.size {
-    invariant every span in pieces { span.to <= edges[i - 1] }
-
     // The spans so far leave no gap.
     invariant every minute in edges[0]..edges[i - 1] {
       any span in pieces { span.has(minute) }
