@@ -30,7 +30,7 @@
   counts once.
 - A group's stays that touch or overlap are one visit, with one changeover, whether or not the fan
   is on. It ends no later for the minutes that a fault, a stay, another holder or a later changeover
-  takes from it. Those minutes get no line for it, not even a free one, in the bills or the timeline.
+  takes from it. Those minutes get no line for it, not even a free one, in bills or timelines.
 - Time is billed as it passes, so a day on which the clocks change has 23 or 25 hours. A shift opens
   and closes, and a month starts, when the clocks first reach that time, even if they then go back.
   A shift belongs to the day on which it opens, and a minute to the month in which it starts.
